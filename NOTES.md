@@ -1,0 +1,16 @@
+# Notes
+
+## Open questions about the spec
+- **Do intervals that only touch overlap?** The spec doesn't say. Here both ends belong to an
+  interval, so 0 to 1 and 1 to 2 overlap.
+- **How small is "a small structure"?** Here the evidence has no detours, but it isn't always the
+  smallest in the graph. It can't always be short: a ring of a million nodes has no other evidence.
+
+## Rules that must always hold
+1. Two of my intervals overlap exactly when I linked their nodes, and every node gets one.
+2. A loop that I'm shown has four or more different nodes, each linked to the next, and no shortcut.
+3. Three nodes that I'm shown come with a path between each pair that avoids the third and its
+   neighbors.
+4. I'm never refused when some arrangement on a line would fit.
+5. I get an answer for every graph, however long, dense or scattered it is.
+6. A pair that names a node that I don't have is reported, and never dropped or guessed at.
