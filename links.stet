@@ -1,0 +1,42 @@
+// Turns the caller's pairs into a list of neighbors for each node.
+
+import graph { Graph, Network }
+import ./rules { are_in_range, are_linked }
+
+// This is the most nodes, and the most pairs, that a Network can hold.
+pub const max_size = 1 << 30
+
+// `unknown_node` holds the position of the first pair that names a node that doesn't exist.
+pub type InputError = unknown_node(Int) | too_large
+
+InputError is Shown {
+  fn text(self) -> Text {
+    match self {
+      :unknown_node(at) => "the pair at index {at} names a node that doesn't exist"
+      :too_large => "there are more than {max_size} nodes or pairs"
+    }
+  }
+}
+
+// The graph has an edge each way for each pair. So a node may list a neighbor twice, or list
+// itself.
+pub type Links { pub readonly pairs: [(Int, Int)], pub readonly graph: Graph }
+  claim are_in_range(@graph.node_count, @pairs)
+  claim every a in 0..@graph.node_count {
+    every b in @graph.successors(a) { b < @graph.node_count and are_linked(@pairs, a, b) }
+  }
+  claim every pair in @pairs {
+    @graph.successors(pair.0).has(u32(pair.1)) and @graph.successors(pair.1).has(u32(pair.0))
+  }
+
+pub fn Links.new(node_count: Size, pairs: [(Int, Int)]) -> Links {
+  claim succeeds == (are_in_range(node_count, pairs) and max(node_count, pairs.size) <= max_size)
+  claim if succeeds {
+    result.graph.node_count == node_count and result.pairs == pairs
+  }
+
+  stray = pairs.find_where(((a, b)) => not (0 <= a < node_count and 0 <= b < node_count))
+  if stray is some(at) { fail InputError.unknown_node(at) }
+  network = Network.undirected(node_count, pairs) else fail InputError.too_large
+  Links { pairs, graph: network.graph }
+}

@@ -1,0 +1,15 @@
+// What an answer means, in the words of SPEC.md. The claims are written in these terms, and none of
+// the code that finds or checks an answer uses them.
+
+pub module
+
+// Whether the two nodes were given as a pair, in either order.
+pub spec fn are_linked(pairs: [(Int, Int)], a: Int, b: Int) -> Bool {
+  any pair in pairs {
+    (pair.0 == a and pair.1 == b) or (pair.0 == b and pair.1 == a)
+  }
+}
+
+pub spec fn are_in_range(node_count: Int, pairs: [(Int, Int)]) -> Bool {
+  every pair in pairs { 0 <= pair.0 < node_count and 0 <= pair.1 < node_count }
+}
