@@ -1,0 +1,17 @@
+// Graphs for the tests to share.
+
+pub type Pairs = List<(Int, Int)>
+
+// With so few nodes, generated pairs often meet, repeat, or pair a node with itself.
+pub const few = 8
+pub type FewNode = Int where 0 <= it < few
+
+pub fn plain_pairs(drawn: [(FewNode, FewNode)]) -> Pairs { drawn.map(((a, b)) => (Int(a), Int(b))) }
+
+pub fn has_link(pairs: [(Int, Int)], a: Int, b: Int) -> Bool {
+  pairs.has((a, b)) or pairs.has((b, a))
+}
+
+pub fn chain(size: Size) -> Pairs { List.filled_by(max(size - 1, 0), at => (at, at + 1)) }
+
+pub fn ring(size: Size) -> Pairs { List.filled_by(size, at => (at, (at + 1) % size)) }
