@@ -15,3 +15,20 @@ pub fn has_link(pairs: [(Int, Int)], a: Int, b: Int) -> Bool {
 pub fn chain(size: Size) -> Pairs { List.filled_by(max(size - 1, 0), at => (at, at + 1)) }
 
 pub fn ring(size: Size) -> Pairs { List.filled_by(size, at => (at, (at + 1) % size)) }
+
+// Calls `visit` with every graph on the nodes `0..size`.
+pub fn each_graph<E>(size: Size, visit: fn([(Int, Int)]) fails E) fails E {
+  var possible = Pairs()
+  for b in 0..size {
+    for a in 0..b { possible.push((a, b)) }
+  }
+
+  for chosen in 0..(1 << possible.size) {
+    var pairs = Pairs()
+    for bit, pair in possible {
+      if ((chosen >> bit) & 1) == 1 { pairs.push(pair) }
+    }
+
+    visit(pairs)
+  }
+}
