@@ -1,7 +1,10 @@
-// What an answer means, in the words of SPEC.md. The claims are written in these terms, and none of
-// the code that finds or checks an answer uses them.
+// What an answer means, in the words of SPEC.md. The claims are written in terms of these spec
+// functions, which the code that finds or checks an answer never calls.
 
 pub module
+
+// A stretch of the line. Both ends belong to it, so intervals that only touch do overlap.
+pub data Interval { first: Int, last: Int }
 
 // Whether the two nodes were given as a pair, in either order.
 pub spec fn are_linked(pairs: [(Int, Int)], a: Int, b: Int) -> Bool {

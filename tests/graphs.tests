@@ -32,3 +32,8 @@ pub fn each_graph<E>(size: Size, visit: fn([(Int, Int)]) fails E) fails E {
     visit(pairs)
   }
 }
+
+// Three legs of the same length from node 0. With legs of 2 or more, it doesn't fit on a line.
+pub fn spider(leg: Size) -> Pairs {
+  List.filled_by(3 * leg, at => (if at % leg == 0 { 0 } else { at }, at + 1))
+}

@@ -1,0 +1,120 @@
+// Lines up the groups of mutually linked nodes (the maximal cliques) so that each node's groups are
+// consecutive. The method is that of Habib, McConnell, Paul and Viennot (2000).
+
+import graph { Graph }
+import ../rules { Interval }
+import ./partition { Partition, Side }
+import ./sweep { parent }
+
+// Groups are numbered in the order that the sweep completed them.
+type Groups { count: Int, members: Graph, of_rank: Graph }
+
+// Returns each rank's interval, which runs from the place of its first group to that of its last,
+// or none if the groups can't be lined up. `earlier` has to come from a sweep that found no loop.
+pub fn line_up(earlier: Graph) -> List<Interval>? {
+  groups = Groups.new(earlier)
+  order = groups.order()
+
+  var intervals = List<Interval>()
+  for rank in 0..earlier.node_count {
+    own = groups.of_rank.successors(rank)
+    span = span_of(order, own)
+    if span.last - span.first + 1 != own.size { return none }
+    intervals.push(span)
+  }
+
+  intervals
+}
+
+// A node and its earlier neighbors are all linked. They're a whole group unless some later node has
+// just those as its own earlier neighbors.
+fn Groups.new(earlier: Graph) -> Groups {
+  var completes_group = List.filled(earlier.node_count, true)
+  for rank in 0..earlier.node_count {
+    latest = parent(earlier, rank) else continue
+    if earlier.successors(rank).size > earlier.successors(latest).size {
+      completes_group[latest] = false
+    }
+  }
+
+  var members = Graph.new()
+  for rank in 0..earlier.node_count {
+    if not completes_group[rank] { continue }
+    for other in earlier.successors(rank) { members.add(other) }
+    members.add(rank)
+    members.end_node()
+  }
+
+  // A Graph needs a row for each target, and the targets here are ranks.
+  count = members.node_count
+  for _ in count..earlier.node_count { members.end_node() }
+  Groups { count, of_rank: members.reversed(), members }
+}
+
+// Puts the groups in an order that keeps each node's together, if any order does.
+fn Groups.order(self) -> Partition {
+  var order = Partition.new(@count), pivots = Pivots.new(@members.node_count)
+  for group in reverse 0..@count {
+    // Nothing more is forced. Every later group is alone by now, so the sweep completed this one
+    // last of those in its part, and such a group can always go at the part's end.
+    order.pick(group, :back)
+    order.split(:back, half => pivots.add_split_nodes(self, half))
+
+    // A node with groups in several parts forces its outermost ones to move toward the others.
+    while pivots.waiting.pop() is some(rank) {
+      own = @of_rank.successors(rank)
+      span = span_of(order, own)
+      first_part = order.part(order.items[span.first])
+      last_part = order.part(order.items[span.last])
+      for (part, side) in [(first_part, Side.back), (last_part, Side.front)] {
+        for each in own {
+          if order.part(each) == part { order.pick(each, side) }
+        }
+
+        order.split(side, half => pivots.add_split_nodes(self, half))
+      }
+    }
+  }
+
+  order
+}
+
+// The first and last places of some groups, of which there has to be at least one.
+fn span_of(order: Partition, groups: [u32]) -> Interval {
+  var first = order.place(groups[0]), last = first
+  for group in groups[1..] {
+    first = min(first, order.place(group))
+    last = max(last, order.place(group))
+  }
+
+  Interval { first, last }
+}
+
+// The nodes whose groups have come to lie in more than one part. Each has to be handled just once,
+// since its groups then fill whole parts.
+type Pivots { waiting: List<u32>, was_added: List<Bool>, groups_in_half: List<u32> }
+
+fn Pivots.new(size: Size) -> Pivots {
+  Pivots {
+    waiting: [],
+    was_added: List.filled(size, false),
+    groups_in_half: List.filled(size, u32(0)),
+  }
+}
+
+// Adds the nodes that have a group in this half of a part that was just split, and one outside it.
+fn Pivots.add_split_nodes(edit self, groups: Groups, half: [u32]) {
+  for group in half {
+    for rank in groups.members.successors(group) { @groups_in_half[rank] += 1 }
+  }
+
+  for group in half {
+    for rank in groups.members.successors(group) {
+      inside = replace(edit @groups_in_half[rank], 0)
+      if not @was_added[rank] and 0 < inside < groups.of_rank.successors(rank).size {
+        @was_added[rank] = true
+        @waiting.push(rank)
+      }
+    }
+  }
+}
