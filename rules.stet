@@ -6,6 +6,18 @@ pub module
 // A stretch of the line. Both ends belong to it, so intervals that only touch do overlap.
 pub data Interval { first: Int, last: Int }
 
+// Three nodes, and a path between each pair that avoids the third and its neighbors. On a line, one
+// of the three would lie between the others, and their path couldn't get past it. The usual name is
+// an asteroidal triple. Each path includes its two ends.
+pub data Triple<Node> {
+  a: Node,
+  b: Node,
+  c: Node,
+  a_to_b: List<Node>,
+  b_to_c: List<Node>,
+  c_to_a: List<Node>,
+}
+
 // Whether the two nodes were given as a pair, in either order.
 pub spec fn are_linked(pairs: [(Int, Int)], a: Int, b: Int) -> Bool {
   any pair in pairs {

@@ -37,3 +37,24 @@ pub fn each_graph<E>(size: Size, visit: fn([(Int, Int)]) fails E) fails E {
 pub fn spider(leg: Size) -> Pairs {
   List.filled_by(3 * leg, at => (if at % leg == 0 { 0 } else { at }, at + 1))
 }
+
+// The graphs below and `spider(2)` are the minimal ones that don't fit on a line though they have
+// no long loop without a shortcut.
+
+// Its tips are 0, 4 and 6.
+pub fn umbrella() -> Pairs { chain(5) + List.filled_by(5, at => (at, 5)) + [(2, 6)] }
+
+// A chain with a hub over all but its ends. It has `size + 2` nodes, and its tips are 0, `size - 1`
+// and `size + 1`. The chain needs 4 nodes or more.
+pub fn net(size: Size) -> Pairs {
+  chain(size) + List.filled_by(size - 2, at => (at + 1, size)) + [(size, size + 1)]
+}
+
+// A chain with two hubs, each of which misses one end. It has `size + 3` nodes, and its tips are 0,
+// `size - 1` and `size + 2`. The chain needs 3 nodes or more.
+pub fn tent(size: Size) -> Pairs {
+  chain(size)
+    + List.filled_by(size - 1, at => (at, size))
+    + List.filled_by(size - 1, at => (at + 1, size + 1))
+    + [(size, size + 1), (size, size + 2), (size + 1, size + 2)]
+}

@@ -1,6 +1,6 @@
 // Slow, obvious judges of an answer, written from SPEC.md. They call nothing of the package's.
 
-import ../rules { Interval }
+import ../rules { Interval, Triple }
 import ./graphs { has_link }
 
 pub fn is_plain_loop(pairs: [(Int, Int)], nodes: [Int]) -> Bool {
@@ -24,4 +24,19 @@ pub fn is_plain_arrangement(size: Size, pairs: [(Int, Int)], intervals: [Interva
   }
 
   intervals.size == size
+}
+
+pub fn is_plain_triple(pairs: [(Int, Int)], triple: Triple<Int>) -> Bool {
+  is_plain_path(pairs, triple.a_to_b, triple.a, triple.b, triple.c)
+    and is_plain_path(pairs, triple.b_to_c, triple.b, triple.c, triple.a)
+    and is_plain_path(pairs, triple.c_to_a, triple.c, triple.a, triple.b)
+}
+
+fn is_plain_path(pairs: [(Int, Int)], path: [Int], from: Int, to: Int, third: Int) -> Bool {
+  for at, node in path {
+    if node == third or has_link(pairs, node, third) { return false }
+    if at > 0 and not has_link(pairs, path[at - 1], node) { return false }
+  }
+
+  path.first() == from and path.last() == to
 }

@@ -1,0 +1,85 @@
+// Finds three nodes that can't be put in order along a line.
+//
+// Take a graph with no long loop that lacks a shortcut. If it doesn't fit on a line, it holds some
+// minimal piece that doesn't. Lekkerkerker and Boland (1962) listed all such pieces. Each has just
+// three "tips", which are nodes whose neighbors are all linked, and those are the nodes that we
+// want.
+//
+// Add nodes in a sweep's order until they stop fitting. The last one is in every minimal piece so
+// far, and it's a tip, since a node's earlier neighbors are all linked. Drop the nodes after it,
+// and do that twice more, each time beginning with the tips that are known so as to end at a new
+// one.
+
+import graph { Graph }
+import ../rules { Triple }
+import ./groups { line_up }
+import ./paths { path_around }
+import ./sweep { Sweep, parent }
+
+// The sweep has to be one that found no loop, and whose groups couldn't be lined up.
+pub fn find_triple(links: Graph, sweep: Sweep) -> Triple<Int> {
+  a_rank = first_misfit(sweep.earlier, links.node_count)
+  a: Int = sweep.nodes[a_rank]
+
+  var is_kept = List.filled(links.node_count, false)
+  for node in sweep.nodes[..a_rank + 1] { is_kept[node] = true }
+  from_a = Sweep.new(links.filter_edges((node, edge) => is_kept[node] and is_kept[edge.target]), a)
+  b_rank = first_misfit(from_a.earlier, a_rank + 1)
+  b: Int = from_a.nodes[b_rank]
+
+  // A line of ancestors always fits by itself, and this one leads from a to b.
+  c_rank = first_misfit(from_a.earlier, b_rank, lineage(from_a.earlier, b_rank))
+  c: Int = from_a.nodes[c_rank]
+
+  Triple {
+    a,
+    b,
+    c,
+    a_to_b: path_between_tips(links, a, b, c),
+    b_to_c: path_between_tips(links, b, c, a),
+    c_to_a: path_between_tips(links, c, a, b),
+  }
+}
+
+fn path_between_tips(links: Graph, from: Int, to: Int, third: Int) -> List<Int> {
+  path_around(links, from, to, third) else panic("two tips have a path around the third")
+}
+
+// Begins with the ranks in `given`, adds those below `limit` in order, and returns the one at which
+// they stop fitting on a line. It uses binary search, since adding a node never mends a misfit.
+fn first_misfit(earlier: Graph, limit: Int, given: [Int] = []) -> Int {
+  misfit = limit.partition_point(last => line_up(piece_of(earlier, last + 1, given)) is not none)
+  if misfit == limit { panic("the nodes that were kept still don't fit on a line") }
+  misfit
+}
+
+// A rank and its ancestors, in rising order. They include all of their own earlier neighbors.
+fn lineage(earlier: Graph, rank: Int) -> List<Int> {
+  var ranks: List<Int> = [rank]
+  while parent(earlier, ranks[ranks.size - 1]) is some(latest) { ranks.push(latest) }
+  ranks.reverse()
+  ranks
+}
+
+// Keeps the first `count` ranks and a lineage, and renumbers them to close the gaps. No rank that's
+// kept loses an earlier neighbor, so a sweep of just these could have visited them in this order.
+fn piece_of(earlier: Graph, count: Int, ancestors: [Int]) -> Graph {
+  var piece = Graph.new()
+  for rank in 0..count {
+    for other in earlier.successors(rank) { piece.add(other) }
+    piece.end_node()
+  }
+
+  later = ancestors[ancestors.partition_point(rank => rank < count)..]
+  var new_ranks = List.filled((later.last() else -1) + 1, u32(0))
+  for rank in later {
+    new_ranks[rank] = u32(piece.node_count)
+    for other in earlier.successors(rank) {
+      piece.add(if other < count { other } else { new_ranks[other] })
+    }
+
+    piece.end_node()
+  }
+
+  piece
+}
