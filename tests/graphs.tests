@@ -1,5 +1,7 @@
 // Graphs for the tests to share.
 
+import random { Rng }
+
 pub type Pairs = List<(Int, Int)>
 
 // With so few nodes, generated pairs often meet, repeat, or pair a node with itself.
@@ -57,4 +59,45 @@ pub fn tent(size: Size) -> Pairs {
     + List.filled_by(size - 1, at => (at, size))
     + List.filled_by(size - 1, at => (at + 1, size + 1))
     + [(size, size + 1), (size, size + 2), (size + 1, size + 2)]
+}
+
+// The same graph with its nodes renumbered, and its pairs reordered and flipped.
+pub fn shuffled(edit rng: Rng, size: Size, pairs: [(Int, Int)]) -> Pairs {
+  var names = List.filled_by(size, node => node)
+  rng.shuffle(edit names)
+  var renamed =
+    pairs.map(((a, b)) => if rng.chance(0.5) { (names[a], names[b]) } else { (names[b], names[a]) })
+  rng.shuffle(edit renamed)
+  renamed
+}
+
+// The overlaps of random intervals, most of them short, with many ties.
+pub fn random_overlaps(edit rng: Rng, size: Size) -> Pairs {
+  longest = 1 + rng.below(size + 1)
+  starts = List.filled_by(size, _ => rng.below(size))
+  ends = starts.map(start => start + rng.below(if rng.chance(0.2) { longest } else { 3 }))
+
+  var pairs = Pairs()
+  for b in 0..size {
+    for a in 0..b {
+      if starts[a] <= ends[b] and starts[b] <= ends[a] { pairs.push((a, b)) }
+    }
+  }
+
+  pairs
+}
+
+// Each node joins part of a recent group, so every long loop has a shortcut.
+pub fn random_chordal(edit rng: Rng, size: Size) -> Pairs {
+  reach = 1 + rng.below(6)
+  share = 0.5 + rng.float() / 2.0
+  var groups: List<List<Int>> = [[]], pairs = Pairs()
+  for node in 0..size {
+    base = groups[groups.size - 1 - rng.below(min(reach, groups.size))]
+    joined = base.filter(_ => rng.chance(share))
+    for other in joined { pairs.push((other, node)) }
+    groups.push(joined + [node])
+  }
+
+  pairs
 }

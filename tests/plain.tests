@@ -1,7 +1,15 @@
 // Slow, obvious judges of an answer, written from SPEC.md. They call nothing of the package's.
 
-import ../rules { Interval, Triple }
+import ../rules { Answer, Interval, Triple }
 import ./graphs { has_link }
+
+pub fn is_plain_answer(size: Size, pairs: [(Int, Int)], answer: Answer<Int>) -> Bool {
+  match answer {
+    :intervals(intervals) => is_plain_arrangement(size, pairs, intervals)
+    :bare_loop(nodes) => is_plain_loop(pairs, nodes)
+    :triple(triple) => is_plain_triple(pairs, triple)
+  }
+}
 
 pub fn is_plain_loop(pairs: [(Int, Int)], nodes: [Int]) -> Bool {
   for j, b in nodes {

@@ -1,0 +1,66 @@
+import random
+import ./tests/graphs {
+  FewNode, each_graph, few, plain_pairs, random_chordal, random_overlaps, ring, shuffled, spider,
+}
+import ./tests/plain { is_plain_answer }
+
+expect arrange(0, []) == :intervals([])
+expect arrange(1, [(0, 0)]) == :intervals([Interval { first: 0, last: 0 }])
+expect arrange(2, [(0, 1), (1, 2)]) fails :unknown_node(1)
+
+// The counts follow from sequences A005215 and A058862 in the OEIS.
+test "every graph of six nodes gets a right answer of the right kind" {
+  var fits = 0, loops = 0, triples = 0
+  each_graph(6, pairs => {
+    answer = arrange(6, pairs)
+    expect is_plain_answer(6, pairs, answer)
+    match answer {
+      :intervals(_) => fits += 1
+      :bare_loop(_) => loops += 1
+      :triple(_) => triples += 1
+    }
+  })
+
+  expect (fits, loops, triples) == (17_914, 32_768 - 18_154, 18_154 - 17_914)
+}
+
+test "repeated pairs, flipped pairs and nodes paired with themselves do no harm" (
+  drawn: List<(FewNode, FewNode)>,
+) {
+  pairs = plain_pairs(drawn)
+  expect is_plain_answer(few, pairs, arrange(few, pairs))
+}
+
+test "the overlaps of real intervals are never refused" (seed: u64, size: u8) {
+  var rng = random.new(seed)
+  pairs = random_overlaps(edit rng, size / 3)
+  answer = arrange(size / 3, pairs)
+  expect answer is :intervals(_) and is_plain_answer(size / 3, pairs, answer)
+}
+
+test "real overlaps with one pair lost and one made up get a right answer" (seed: u64) {
+  var rng = random.new(seed), pairs = random_overlaps(edit rng, 40)
+  if not pairs.is_empty() { _ = pairs.swap_remove(rng.below(pairs.size)) }
+  pairs.push((rng.below(40), rng.below(40)))
+  expect is_plain_answer(40, pairs, arrange(40, pairs))
+}
+
+test "a graph whose long loops all have shortcuts gets intervals or a triple" {
+  var rng = random.new(1), fits = 0, triples = 0
+  for _ in 0..2_000 {
+    size = 7 + rng.below(30)
+    grown = random_chordal(edit rng, size)
+    pairs = shuffled(edit rng, size, grown)
+    answer = arrange(size, pairs)
+    expect is_plain_answer(size, pairs, answer)
+    if answer is :intervals(_) { fits += 1 }
+    if answer is :triple(_) { triples += 1 }
+  }
+
+  expect fits + triples == 2_000 and fits > 200 and triples > 200
+}
+
+test "a graph with both kinds of evidence gets the loop" {
+  pairs = spider(2) + ring(4).map(((a, b)) => (a + 7, b + 7))
+  expect arrange(11, pairs) is :bare_loop(nodes) and nodes.sorted() == [7, 8, 9, 10]
+}
