@@ -32,3 +32,19 @@ pub spec fn are_linked(pairs: [(Int, Int)], a: Int, b: Int) -> Bool {
 pub spec fn are_in_range(node_count: Int, pairs: [(Int, Int)]) -> Bool {
   every pair in pairs { 0 <= pair.0 < node_count and 0 <= pair.1 < node_count }
 }
+
+// Whether some point is in both.
+pub spec fn overlap(a: Interval, b: Interval) -> Bool {
+  max(a.first, b.first) <= min(a.last, b.last)
+}
+
+// Each node has an interval, and two overlap exactly when their nodes are linked.
+pub spec fn is_arrangement(node_count: Int, pairs: [(Int, Int)], intervals: [Interval]) -> Bool {
+  intervals.size == node_count
+    and (every interval in intervals { interval.first <= interval.last })
+    and every a in 0..node_count {
+      every b in 0..node_count {
+        a == b or overlap(intervals[a], intervals[b]) == are_linked(pairs, a, b)
+      }
+    }
+}
