@@ -3,8 +3,9 @@
 
 pub module
 
-import ./links { Links }
-import ./rules
+import ./checks { check_answer }
+import ./links { Links, max_size }
+import ./rules { are_in_range, is_right }
 import ./search/groups { line_up }
 import ./search/loops { find_loop }
 import ./search/sweep { Sweep }
@@ -18,7 +19,13 @@ pub type InputError = links.InputError
 // Gives each of the nodes `0..node_count` an interval, so that two overlap exactly when they're one
 // of the pairs, or else shows why that can't be done. A pair may be in either order or repeated.
 pub fn arrange(node_count: Size, pairs: [(Int, Int)]) -> Answer<Int> fails InputError {
-  search(Links.new(node_count, pairs))
+  claim succeeds == (are_in_range(node_count, pairs) and max(node_count, pairs.size) <= max_size)
+  claim if succeeds { is_right(node_count, pairs, result) }
+
+  given = Links.new(node_count, pairs)
+  answer = search(given)
+  if not check_answer(given, answer) { panic("the search found an answer that isn't right") }
+  answer
 }
 
 fn search(given: Links) -> Answer<Int> {

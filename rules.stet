@@ -48,3 +48,47 @@ pub spec fn is_arrangement(node_count: Int, pairs: [(Int, Int)], intervals: [Int
       }
     }
 }
+
+// Four or more different nodes, of which two are linked exactly when they're next to each other in
+// the list, or are its first and last.
+pub spec fn is_bare_loop(node_count: Int, pairs: [(Int, Int)], nodes: [Int]) -> Bool {
+  nodes.size >= 4
+    and (every node in nodes { 0 <= node < node_count })
+    and every j in 0..nodes.size {
+      every i in 0..j {
+        nodes[i] != nodes[j]
+          and are_linked(pairs, nodes[i], nodes[j])
+            == (j == i + 1 or (i == 0 and j == nodes.size - 1))
+      }
+    }
+}
+
+pub spec fn is_triple(node_count: Int, pairs: [(Int, Int)], triple: Triple<Int>) -> Bool {
+  is_path(node_count, pairs, triple.a_to_b, triple.a, triple.b)
+    and is_path(node_count, pairs, triple.b_to_c, triple.b, triple.c)
+    and is_path(node_count, pairs, triple.c_to_a, triple.c, triple.a)
+    and avoids(pairs, triple.a_to_b, triple.c)
+    and avoids(pairs, triple.b_to_c, triple.a)
+    and avoids(pairs, triple.c_to_a, triple.b)
+}
+
+pub spec fn is_path(node_count: Int, pairs: [(Int, Int)], path: [Int], from: Int, to: Int) -> Bool {
+  path.size > 0
+    and path[0] == from
+    and path[path.size - 1] == to
+    and (every node in path { 0 <= node < node_count })
+    and every at in 1..path.size { are_linked(pairs, path[at - 1], path[at]) }
+}
+
+// Whether a path keeps away from a node and its neighbors.
+pub spec fn avoids(pairs: [(Int, Int)], path: [Int], third: Int) -> Bool {
+  every node in path { node != third and not are_linked(pairs, third, node) }
+}
+
+pub spec fn is_right(node_count: Int, pairs: [(Int, Int)], answer: Answer<Int>) -> Bool {
+  match answer {
+    :intervals(intervals) => is_arrangement(node_count, pairs, intervals)
+    :bare_loop(nodes) => is_bare_loop(node_count, pairs, nodes)
+    :triple(triple) => is_triple(node_count, pairs, triple)
+  }
+}
