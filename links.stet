@@ -6,13 +6,15 @@ import ./rules { are_in_range, are_linked }
 // This is the most nodes, and the most pairs, that a Network can hold.
 pub const max_size = 1 << 30
 
-// `unknown_node` holds the position of the first pair that names a node that doesn't exist.
-pub type InputError = unknown_node(Int) | too_large
+// `unknown_node` holds the position of the first pair that names a node that doesn't exist, and
+// `repeated_node` the position of the first name in a list of nodes that's there already.
+pub type InputError = unknown_node(Int) | repeated_node(Int) | too_large
 
 InputError is Shown {
   fn text(self) -> Text {
     match self {
       :unknown_node(at) => "the pair at index {at} names a node that doesn't exist"
+      :repeated_node(at) => "the node at index {at} has the same name as an earlier one"
       :too_large => "there are more than {max_size} nodes or pairs"
     }
   }

@@ -5,6 +5,7 @@ pub module
 
 import ./checks { check_answer }
 import ./links { Links, max_size }
+import ./names { named_answer, numbered_pairs }
 import ./rules { are_in_range, is_right }
 import ./search/groups { line_up }
 import ./search/loops { find_loop }
@@ -26,6 +27,12 @@ pub fn arrange(node_count: Size, pairs: [(Int, Int)]) -> Answer<Int> fails Input
   answer = search(given)
   if not check_answer(given, answer) { panic("the search found an answer that isn't right") }
   answer
+}
+
+// Like `arrange`, for nodes that have names or other keys. Intervals come in the order of `nodes`.
+pub fn arrange_named<Node: Key + Copy>(nodes: [Node], pairs: [(Node, Node)]) -> Answer<Node>
+    fails InputError {
+  named_answer(nodes, arrange(nodes.size, numbered_pairs(nodes, pairs)))
 }
 
 fn search(given: Links) -> Answer<Int> {

@@ -64,3 +64,22 @@ test "a graph with both kinds of evidence gets the loop" {
   pairs = spider(2) + ring(4).map(((a, b)) => (a + 7, b + 7))
   expect arrange(11, pairs) is :bare_loop(nodes) and nodes.sorted() == [7, 8, 9, 10]
 }
+
+expect arrange_named(["ash", "elm"], [("ash", "elm"), ("oak", "ash")]) fails :unknown_node(1)
+expect arrange_named(["ash", "elm"], [("ash", "Elm")]) fails :unknown_node(0)
+expect arrange_named(["ash", "elm", "ash"], []) fails :repeated_node(2)
+
+test "intervals come in the order of the names, and a node with no pairs gets one too" {
+  names: List<Text> = ["oak", "lone", "ash"]
+  pairs: List<(Text, Text)> = [("ash", "oak")]
+  expect arrange_named(names, pairs) is :intervals(intervals)
+    and is_plain_answer(3, [(2, 0)], :intervals(intervals))
+}
+
+// The names are numbers here, but not the nodes' positions, so that the plain judges can read them.
+test "evidence is given in the caller's names" {
+  names = [60, 50, 40, 30, 20, 10, 0]
+  pairs = each(spider(2), ring(7)).map(((a, b)) => (10 * a, 10 * b))
+  answer = arrange_named(names, pairs)
+  expect answer is not :intervals(_) and is_plain_answer(7, pairs, answer)
+}
