@@ -3,8 +3,9 @@
 ## Open questions about the spec
 - **Do intervals that only touch overlap?** The spec doesn't say. Here both ends belong to an
   interval, so 0 to 1 and 1 to 2 overlap.
-- **How small is "a small structure"?** Here the evidence has no detours, but it isn't always the
-  smallest in the graph. It can't always be short: a ring of a million nodes has no other evidence.
+- **How small is "a small structure"?** Here each path is as short as it can be for the nodes
+  that were chosen, but the graph may hold smaller evidence elsewhere. Evidence can't always be
+  short: a ring of a million nodes has only the whole ring to show.
 
 ## Rules that must always hold
 1. Two of my intervals overlap exactly when I linked their nodes, and every node gets one.
@@ -14,3 +15,10 @@
 4. I'm never refused when some arrangement on a line would fit.
 5. I get an answer for every graph, however long, dense or scattered it is.
 6. A pair that names a node that I don't have is reported, and never dropped or guessed at.
+
+## Other rules
+- A graph that has both kinds of evidence gets the loop.
+- The points of the line are numbered from 0 without gaps, one for each group of mutually linked
+  nodes that no other node could join.
+- The same nodes and pairs in the same order always give the same answer. Another order may give
+  another one, of the same kind.
