@@ -83,3 +83,12 @@ test "evidence is given in the caller's names" {
   answer = arrange_named(names, pairs)
   expect answer is not :intervals(_) and is_plain_answer(7, pairs, answer)
 }
+
+// If no interval began at a point, or none ended there, its group would be part of one beside it.
+test "the line has no spare points" (seed: u64) {
+  var rng = random.new(seed)
+  :intervals(intervals) = arrange(30, random_overlaps(edit rng, 30)) else panic("refused")
+  firsts = Set.of(intervals.map(interval => interval.first))
+  expect firsts == Set.of(intervals.map(interval => interval.last))
+  expect firsts == Set.of(List.filled_by(firsts.size, point => point))
+}
