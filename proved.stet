@@ -42,7 +42,7 @@ pub proof fn loop_rules_out(
   after = nodes[if at == nodes.size - 1 { 0 } else { at + 1 }]
   prove overlap(intervals[before], intervals[nodes[at]])
   prove overlap(intervals[after], intervals[nodes[at]])
-  prove overlap(intervals[before], intervals[after])
+  prove overlap(intervals[before], intervals[after])  // This is the shortcut.
 }
 
 spec fn first_to_end(intervals: [Interval]) -> Int {
