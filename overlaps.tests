@@ -1,8 +1,21 @@
 import random
 import ./tests/graphs {
-  FewNode, each_graph, few, plain_pairs, random_chordal, random_overlaps, ring, shuffled, spider,
+  FewNode, chain, each_graph, few, grown, net, plain_pairs, random_chordal, random_overlaps, ring,
+  shuffled, spider, tent, umbrella,
 }
+import ./tests/model { Kind, Model, kind_of }
 import ./tests/plain { is_plain_answer }
+
+// Holds an answer to SPEC.md and to each of the other rules in NOTES.md.
+fn judged_kind(size: Size, pairs: [(Int, Int)]) -> Kind {
+  answer = arrange(size, pairs)
+  model = Model.new(size, pairs)
+  expect is_plain_answer(size, pairs, answer)
+  expect kind_of(answer) == model.kind()
+  expect model.has_shortest_paths(answer)
+  expect model.has_a_point_for_each_group(answer)
+  kind_of(answer)
+}
 
 expect arrange(0, []) == :intervals([])
 expect arrange(1, [(0, 0)]) == :intervals([Interval { first: 0, last: 0 }])
@@ -12,12 +25,10 @@ expect arrange(2, [(0, 1), (1, 2)]) fails :unknown_node(1)
 test "every graph of six nodes gets a right answer of the right kind" {
   var fits = 0, loops = 0, triples = 0
   each_graph(6, pairs => {
-    answer = arrange(6, pairs)
-    expect is_plain_answer(6, pairs, answer)
-    match answer {
-      :intervals(_) => fits += 1
-      :bare_loop(_) => loops += 1
-      :triple(_) => triples += 1
+    match judged_kind(6, pairs) {
+      :intervals => fits += 1
+      :bare_loop => loops += 1
+      :triple => triples += 1
     }
   })
 
@@ -27,8 +38,7 @@ test "every graph of six nodes gets a right answer of the right kind" {
 test "repeated pairs, flipped pairs and nodes paired with themselves do no harm" (
   drawn: List<(FewNode, FewNode)>,
 ) {
-  pairs = plain_pairs(drawn)
-  expect is_plain_answer(few, pairs, arrange(few, pairs))
+  _ = judged_kind(few, plain_pairs(drawn))
 }
 
 test "the overlaps of real intervals are never refused" (seed: u64, size: u8) {
@@ -42,15 +52,15 @@ test "real overlaps with one pair lost and one made up get a right answer" (seed
   var rng = random.new(seed), pairs = random_overlaps(edit rng, 40)
   if not pairs.is_empty() { _ = pairs.swap_remove(rng.below(pairs.size)) }
   pairs.push((rng.below(40), rng.below(40)))
-  expect is_plain_answer(40, pairs, arrange(40, pairs))
+  _ = judged_kind(40, pairs)
 }
 
 test "a graph whose long loops all have shortcuts gets intervals or a triple" {
   var rng = random.new(1), fits = 0, triples = 0
   for _ in 0..2_000 {
     size = 7 + rng.below(30)
-    grown = random_chordal(edit rng, size)
-    pairs = shuffled(edit rng, size, grown)
+    tidy = random_chordal(edit rng, size)
+    pairs = shuffled(edit rng, size, tidy)
     answer = arrange(size, pairs)
     expect is_plain_answer(size, pairs, answer)
     if answer is :intervals(_) { fits += 1 }
@@ -58,6 +68,21 @@ test "a graph whose long loops all have shortcuts gets intervals or a triple" {
   }
 
   expect fits + triples == 2_000 and fits > 200 and triples > 200
+}
+
+// The nodes that are added give each path longer rivals.
+test "another order of the nodes and pairs gives the same kind of answer, with shortest paths" (
+  seed: u64,
+) {
+  var rng = random.new(seed)
+  (core_size, core) =
+    each((7, spider(2)), (7, umbrella()), (8, net(6)), (8, tent(5)), (7, ring(7)), (7, chain(7)))
+  size = core_size + rng.below(12)
+  pairs = grown(edit rng, core_size, core, size)
+  kind = judged_kind(size, pairs)
+  for _ in 0..3 {
+    expect judged_kind(size, shuffled(edit rng, size, pairs)) == kind
+  }
 }
 
 test "a graph with both kinds of evidence gets the loop" {

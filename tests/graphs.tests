@@ -101,3 +101,20 @@ pub fn random_chordal(edit rng: Rng, size: Size) -> Pairs {
 
   pairs
 }
+
+// Adds the nodes `core_size..size` to a graph. Each is linked to an earlier node and to some of its
+// neighbors. Those are usually all linked already, so that the new node makes no new long loop.
+pub fn grown(edit rng: Rng, core_size: Size, core: [(Int, Int)], size: Size) -> Pairs {
+  var pairs = copy core
+  for node in core_size..size {
+    var joined: List<Int> = [rng.below(node)]
+    for other in 0..node {
+      if not has_link(pairs, joined[0], other) or rng.chance(0.3) { continue }
+      if joined.all(each => has_link(pairs, each, other)) or rng.chance(0.1) { joined.push(other) }
+    }
+
+    for other in joined { pairs.push((other, node)) }
+  }
+
+  pairs
+}
