@@ -20,6 +20,17 @@ InputError is Shown {
   }
 }
 
+// The error names the first pair that has an unknown node. If there's none, the input is too large.
+pub spec fn is_right_error(node_count: Int, pairs: [(Int, Int)], error: InputError) -> Bool {
+  match error {
+    :unknown_node(at) => 0 <= at < pairs.size
+      and are_in_range(node_count, pairs[..at])
+      and not (0 <= pairs[at].0 < node_count and 0 <= pairs[at].1 < node_count)
+    :repeated_node(_) => false
+    :too_large => are_in_range(node_count, pairs) and max(node_count, pairs.size) > max_size
+  }
+}
+
 // The graph has an edge each way for each pair. So a node may list a neighbor twice, or list
 // itself.
 pub type Links { pub readonly pairs: [(Int, Int)], pub readonly graph: Graph }
@@ -36,6 +47,8 @@ pub fn Links.new(node_count: Size, pairs: [(Int, Int)]) -> Links {
   claim if succeeds {
     result.graph.node_count == node_count and result.pairs == pairs
   }
+
+  claim if fails InputError(error) { is_right_error(node_count, pairs, error) }
 
   stray = pairs.find_where(((a, b)) => not (0 <= a < node_count and 0 <= b < node_count))
   if stray is some(at) { fail InputError.unknown_node(at) }

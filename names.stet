@@ -1,17 +1,41 @@
 // Translates between the caller's names for nodes and their positions in the caller's list.
 
 import ./links { InputError }
-import ./rules { Answer, Triple }
+import ./named_rules { are_distinct, are_known, is_right_by_name, is_right_error_by_name }
+import ./rules { Answer, Triple, are_linked, is_right }
+
+// Each numbered pair holds the positions of that pair's two names.
+pub spec fn is_numbering<Node: Equal>(
+  nodes: [Node],
+  pairs: [(Node, Node)],
+  numbered: [(Int, Int)],
+) -> Bool {
+  numbered.size == pairs.size and every at, pair in numbered {
+    0 <= pair.0 < nodes.size
+      and 0 <= pair.1 < nodes.size
+      and nodes[pair.0] == pairs[at].0
+      and nodes[pair.1] == pairs[at].1
+  }
+}
 
 pub fn numbered_pairs<Node: Key + Copy>(nodes: [Node], pairs: [(Node, Node)]) -> List<(Int, Int)> {
+  claim succeeds == (are_distinct(nodes) and are_known(nodes, pairs))
+  claim if succeeds { is_numbering(nodes, pairs, result) }
+  claim if fails InputError(error) { is_right_error_by_name(nodes, pairs, error) }
+
   // A name that's listed twice is refused, since a pair couldn't say which of the two it means.
   var numbers = Map<Node, Int>()
   for at, node in nodes {
+    invariant every i in 0..at { numbers.get(nodes[i]) == i }
+    invariant every name, i in numbers { 0 <= i < at and nodes[i] == name }
+
     if numbers.put(node, at) is not none { fail InputError.repeated_node(at) }
   }
 
   var numbered = List<(Int, Int)>()
   for at, (a, b) in pairs {
+    invariant is_numbering(nodes, pairs[..at], numbered)
+
     first = numbers.get(a) else fail InputError.unknown_node(at)
     second = numbers.get(b) else fail InputError.unknown_node(at)
     numbered.push((first, second))

@@ -4,7 +4,8 @@
 pub module
 
 import ./checks { check_answer }
-import ./links { Links, max_size }
+import ./links { Links, is_right_error, max_size }
+import ./named_rules { are_distinct, are_known, is_right_by_name, is_right_error_by_name }
 import ./names { named_answer, numbered_pairs }
 import ./rules { are_in_range, is_right }
 import ./search/groups { line_up }
@@ -22,6 +23,7 @@ pub type InputError = links.InputError
 pub fn arrange(node_count: Size, pairs: [(Int, Int)]) -> Answer<Int> fails InputError {
   claim succeeds == (are_in_range(node_count, pairs) and max(node_count, pairs.size) <= max_size)
   claim if succeeds { is_right(node_count, pairs, result) }
+  claim if fails InputError(error) { is_right_error(node_count, pairs, error) }
 
   given = Links.new(node_count, pairs)
   answer = search(given)
@@ -32,7 +34,13 @@ pub fn arrange(node_count: Size, pairs: [(Int, Int)]) -> Answer<Int> fails Input
 // Like `arrange`, for nodes that have names or other keys. Intervals come in the order of `nodes`.
 pub fn arrange_named<Node: Key + Copy>(nodes: [Node], pairs: [(Node, Node)]) -> Answer<Node>
     fails InputError {
-  named_answer(nodes, arrange(nodes.size, numbered_pairs(nodes, pairs)))
+  claim succeeds
+    == (are_distinct(nodes) and are_known(nodes, pairs) and max(nodes.size, pairs.size) <= max_size)
+  claim if succeeds { is_right_by_name(nodes, pairs, result) }
+  claim if fails InputError(error) { is_right_error_by_name(nodes, pairs, error) }
+
+  numbered = numbered_pairs(nodes, pairs)
+  named_answer(nodes, arrange(nodes.size, numbered))
 }
 
 fn search(given: Links) -> Answer<Int> {

@@ -7,13 +7,17 @@ import ./tests/model { Kind, Model, kind_of }
 import ./tests/plain { is_plain_answer }
 
 // Holds an answer to SPEC.md and to each of the other rules in NOTES.md.
-fn judged_kind(size: Size, pairs: [(Int, Int)]) -> Kind {
-  answer = arrange(size, pairs)
+fn expect_right(size: Size, pairs: [(Int, Int)], answer: Answer<Int>) {
   model = Model.new(size, pairs)
   expect is_plain_answer(size, pairs, answer)
   expect kind_of(answer) == model.kind()
   expect model.has_shortest_paths(answer)
   expect model.has_a_point_for_each_group(answer)
+}
+
+fn judged_kind(size: Size, pairs: [(Int, Int)]) -> Kind {
+  answer = arrange(size, pairs)
+  expect_right(size, pairs, answer)
   kind_of(answer)
 }
 
@@ -107,6 +111,60 @@ test "evidence is given in the caller's names" {
   pairs = each(spider(2), ring(7)).map(((a, b)) => (10 * a, 10 * b))
   answer = arrange_named(names, pairs)
   expect answer is not :intervals(_) and is_plain_answer(7, pairs, answer)
+}
+
+// With so few names, a generated list often repeats one or lacks one.
+table Tree | title: Str {
+  ash      | "ash"
+  elm      | "elm"
+  oak      | "oak"
+  capital  | "Ash"
+  accent   | "åsh"
+  blank    | ""
+}
+
+test "a repeated name is reported first, and then the first pair with an unknown one" (
+  listed: List<Tree>,
+  drawn: List<(Tree, Tree)>,
+) {
+  every_name = listed.map(tree => tree.title)
+  names = each(every_name, Set.of(every_name).keys())
+  pairs = drawn.map(((a, b)) => (a.title, b.title))
+  if List.filled_by(names.size, at => names[..at].has(names[at])).find(true) is some(at) {
+    expect arrange_named(names, pairs) fails :repeated_node(found) and found == at
+  } else if pairs.find_where(((a, b)) => not (names.has(a) and names.has(b))) is some(at) {
+    expect arrange_named(names, pairs) fails :unknown_node(found) and found == at
+  } else {
+    expect arrange_named(names, pairs) succeeds
+  }
+}
+
+// The claims aren't proved for keys of this type.
+data Sample { site: Text, number: Int }
+
+test "names of a caller's own type get a right answer, in any order" (seed: u64) {
+  var rng = random.new(seed)
+  core = each(spider(2), ring(7), chain(7))
+  pairs = grown(edit rng, 7, core, 12)
+  var names = List.filled_by(12, number => Sample { site: "trench {number % 3}", number })
+  named_pairs = pairs.map(((a, b)) => (names[a], names[b]))
+  rng.shuffle(edit names)
+
+  answer: Answer<Int> = match arrange_named(names, named_pairs) {
+    :intervals(intervals) =>
+      :intervals(names.sorted_indexes((a, b) => a.number < b.number).map(at => intervals[at]))
+    :bare_loop(nodes) => :bare_loop(nodes.map(name => name.number))
+    :triple(triple) => :triple(Triple {
+      a: triple.a.number,
+      b: triple.b.number,
+      c: triple.c.number,
+      a_to_b: triple.a_to_b.map(name => name.number),
+      b_to_c: triple.b_to_c.map(name => name.number),
+      c_to_a: triple.c_to_a.map(name => name.number),
+    })
+  }
+
+  expect_right(12, pairs, answer)
 }
 
 // If no interval began at a point, or none ended there, its group would be part of one beside it.

@@ -1,8 +1,13 @@
 // This file is only here for its proofs, which show that a refusal is a real one. The definitions
 // in rules.stet say what evidence looks like, and these say that it rules out every arrangement.
 
-import ./links { max_size }
-import ./overlaps { arrange }
+part proofs/named
+
+import ./named_rules {
+  are_distinct, are_known, is_arrangement_by_name, is_bare_loop_by_name, is_triple_by_name,
+}
+import ./names { is_numbering }
+import ./overlaps { arrange, arrange_named }
 import ./rules {
   Answer, Interval, Triple, are_linked, avoids, is_arrangement, is_bare_loop, is_path, is_triple,
   overlap,

@@ -23,7 +23,7 @@ pub data Triple<Node> {
 }
 
 // Whether the two nodes were given as a pair, in either order.
-pub spec fn are_linked(pairs: [(Int, Int)], a: Int, b: Int) -> Bool {
+pub spec fn are_linked<Node: Exact + Equal>(pairs: [(Node, Node)], a: Node, b: Node) -> Bool {
   any pair in pairs {
     (pair.0 == a and pair.1 == b) or (pair.0 == b and pair.1 == a)
   }
@@ -81,7 +81,7 @@ pub spec fn is_path(node_count: Int, pairs: [(Int, Int)], path: [Int], from: Int
 }
 
 // Whether a path keeps away from a node and its neighbors.
-pub spec fn avoids(pairs: [(Int, Int)], path: [Int], third: Int) -> Bool {
+pub spec fn avoids<Node: Exact + Equal>(pairs: [(Node, Node)], path: [Node], third: Node) -> Bool {
   every node in path { node != third and not are_linked(pairs, third, node) }
 }
 
