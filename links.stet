@@ -2,6 +2,7 @@
 
 import graph { Graph, Network }
 import ./rules { are_in_range, are_linked }
+import ./search/shapes { is_undirected }
 
 // This is the most nodes, and the most pairs, that a Network can hold.
 pub const max_size = 1 << 30
@@ -34,7 +35,7 @@ pub spec fn is_right_error(node_count: Int, pairs: [(Int, Int)], error: InputErr
 // The graph has an edge each way for each pair. So a node may list a neighbor twice, or list
 // itself.
 pub type Links { pub readonly pairs: [(Int, Int)], pub readonly graph: Graph }
-  claim are_in_range(@graph.node_count, @pairs)
+  claim are_in_range(@graph.node_count, @pairs), is_undirected(@graph)
   claim every a in 0..@graph.node_count {
     every b in @graph.successors(a) { b < @graph.node_count and are_linked(@pairs, a, b) }
   }

@@ -5,6 +5,7 @@
 
 import graph { Graph }
 import ./partition { Partition }
+import ./shapes { add_row, is_finished, is_rising, is_undirected, joins, leads_back }
 
 pub type Sweep {
   // The node that has each rank.
@@ -12,29 +13,106 @@ pub type Sweep {
   // For each rank, its neighbors of lower rank, in rising order and without repeats.
   pub readonly earlier: Graph,
 }
+  claim @earlier.node_count == @nodes.size and leads_back(@earlier)
+  claim every node in @nodes { node < @nodes.size }
+  claim @nodes.all_distinct(node => node)
 
 pub fn Sweep.new(links: Graph, start: Int = 0) -> Sweep {
-  var order = Partition.new(links.node_count), earlier = Graph.new(), visited = List<Int>()
-  for rank in 0..links.node_count {
-    node: Int = if rank == 0 { start } else { order.items[rank] }
-    order.pick(node, :front)
-    order.split(:front, _ => {})
+  proved require is_undirected(links)
+  proved require 0 <= start < links.node_count or links.node_count == 0
+  claim never panics
+  claim result.nodes.size == links.node_count
+  claim lists_earlier(links, result.nodes, result.earlier)
 
-    visited.clear()
-    for neighbor in links.successors(node) {
-      place = order.place(neighbor)
-      if place < rank { visited.push(place) } else if place > rank { order.pick(neighbor, :front) }
+  var order = Partition.new(links.node_count), earlier = Graph.new(), visited = List<u32>()
+  for rank in 0..links.node_count {
+    invariant order.items.size == links.node_count
+    invariant has_settled(order, rank)
+    invariant if rank == 0 {
+      every node in 0..links.node_count { order.part_of(node).start == 0 }
     }
 
-    order.split(:front, _ => {})
-    visited.sort()
-    visited.dedup()
-    earlier.add_all(visited)
-    earlier.end_node()
+    invariant earlier.node_count == rank and is_finished(earlier) and leads_back(earlier)
+    invariant lists_earlier(links, order.items, earlier)
+
+    node: Int = if rank == 0 { start } else { order.items[rank] }
+    visit(edit order, links, node, rank, edit visited)
+    add_row(edit earlier, visited)
   }
 
   Sweep { nodes: order.items, earlier }
 }
 
+// Gives a node the next rank, and moves its unvisited neighbors ahead of the nodes that they were
+// tied with. It leaves the ranks of its other neighbors in `visited`.
+fn visit(edit order: Partition, links: Graph, node: Int, rank: Int, edit visited: List<u32>) {
+  proved require is_undirected(links), order.items.size == links.node_count
+  proved require 0 <= node < links.node_count,
+    has_settled(order, rank),
+    order.part_of(node).start == rank
+  claim never panics
+  claim order.items.size == links.node_count, has_settled(order, rank + 1)
+  claim order.items[rank] == node, every at in 0..rank { order.items[at] == (old order).items[at] }
+  claim every j in 0..visited.size {
+    visited[j] < rank and every i in 0..j { visited[i] < visited[j] }
+  }
+
+  claim every at in 0..rank { visited.has(u32(at)) == joins(links, node, order.items[at]) }
+
+  order.pick(node, :front)
+  order.split(:front, _ => {})
+  prove has_settled(order, rank + 1) and order.items[rank] == node
+  prove every at in 0..rank { order.items[at] == (old order).items[at] }
+
+  spec alone = order
+  visited.clear()
+  for done, neighbor in links.successors(node) {
+    invariant order.items.size == links.node_count
+    invariant every other in 0..links.node_count {
+      order.part_of(other).start == alone.part_of(other).start
+        and order.part_of(other).end == alone.part_of(other).end
+    }
+
+    invariant every at in visited { at < rank and joins(links, node, alone.items[at]) }
+    invariant every i in 0..done {
+      alone.place(links.successors(node)[i]) >= rank
+        or visited.has(u32(alone.place(links.successors(node)[i])))
+    }
+
+    place = order.place(neighbor)
+    if place < rank {
+      visited.push(u32(place))
+    } else if place > rank {
+      order.pick(neighbor, :front)
+    }
+  }
+
+  order.split(:front, _ => {})
+  visited.sort()
+  visited.dedup()
+}
+
 // The latest of a rank's earlier neighbors.
 pub fn parent(earlier: Graph, rank: Int) -> Int? { Int(try earlier.successors(rank).last()) }
+
+// For each rank that it has, `earlier` lists just the lower ranks whose nodes are its neighbors.
+pub spec fn lists_earlier(links: Graph, nodes: [u32], earlier: Graph) -> Bool {
+  earlier.node_count <= nodes.size and every rank in 0..earlier.node_count {
+    every other in 0..rank {
+      joins(earlier, rank, other) == joins(links, nodes[rank], nodes[other])
+    }
+  }
+}
+
+// Nothing is picked, and each of the first `count` places is a part by itself.
+spec fn has_settled(order: Partition, count: Int) -> Bool {
+  0 <= count <= order.items.size and every node in 0..order.items.size {
+    order.part_of(node).picked_count == 0
+      and if order.place(node) < count {
+        order.part_of(node).start == order.place(node)
+          and order.part_of(node).end == order.place(node) + 1
+      } else {
+        order.part_of(node).start >= count
+      }
+  }
+}

@@ -14,16 +14,19 @@ import graph { Graph }
 import ../rules { Triple }
 import ./groups { line_up }
 import ./paths { path_around }
+import ./shapes { add_row, is_finished, is_undirected, joins }
 import ./sweep { Sweep, parent }
 
 // The sweep has to be one that found no loop, and whose groups couldn't be lined up.
 pub fn find_triple(links: Graph, sweep: Sweep) -> Triple<Int> {
+  proved require is_undirected(links), sweep.nodes.size == links.node_count
+
   a_rank = first_misfit(sweep.earlier, links.node_count)
   a: Int = sweep.nodes[a_rank]
 
   var is_kept = List.filled(links.node_count, false)
   for node in sweep.nodes[..a_rank + 1] { is_kept[node] = true }
-  from_a = Sweep.new(links.filter_edges((node, edge) => is_kept[node] and is_kept[edge.target]), a)
+  from_a = Sweep.new(links_among(links, is_kept), a)
   b_rank = first_misfit(from_a.earlier, a_rank + 1)
   b: Int = from_a.nodes[b_rank]
 
@@ -39,6 +42,39 @@ pub fn find_triple(links: Graph, sweep: Sweep) -> Triple<Int> {
     b_to_c: path_between_tips(links, b, c, a),
     c_to_a: path_between_tips(links, c, a, b),
   }
+}
+
+// The same nodes, with only the links between those that are kept.
+fn links_among(links: Graph, is_kept: [Bool]) -> Graph {
+  proved require is_undirected(links), is_kept.size == links.node_count
+  claim never panics
+  claim result.node_count == links.node_count, is_undirected(result)
+  claim every a in 0..links.node_count {
+    every b in 0..links.node_count {
+      joins(result, a, b) == (is_kept[a] and is_kept[b] and joins(links, a, b))
+    }
+  }
+
+  var kept = Graph.new(), row = List<u32>()
+  for node in 0..links.node_count {
+    invariant is_finished(kept), kept.node_count == node
+    invariant every a in 0..node {
+      kept.successors(a) == links.successors(a).filter(b => is_kept[a] and is_kept[b])
+    }
+
+    row.clear()
+    row.extend(links.successors(node))
+    row.retain(other => is_kept[node] and is_kept[other])
+    add_row(edit kept, row)
+  }
+
+  prove every a in 0..links.node_count {
+    every b in 0..links.node_count {
+      joins(kept, a, b) == (is_kept[a] and is_kept[b] and joins(links, a, b))
+    }
+  }
+
+  kept
 }
 
 fn path_between_tips(links: Graph, from: Int, to: Int, third: Int) -> List<Int> {

@@ -1,0 +1,46 @@
+// What the parts of the search need of the graphs that they pass to each other.
+
+import graph { Graph }
+import ../links { max_size }
+
+// Adds a node with these successors.
+pub fn add_row(edit graph: Graph, row: [u32]) {
+  proved require is_finished(graph), graph.node_count < max_size
+  claim never panics
+  claim is_finished(graph), graph.node_count == old graph.node_count + 1
+  claim graph.successors(old graph.node_count) == row
+  claim every node in 0..old graph.node_count {
+    graph.successors(node) == (old graph).successors(node)
+  }
+
+  for target in row { graph.add(target) }
+  graph.end_node()
+}
+
+pub spec fn joins(graph: Graph, from: Int, to: Int) -> Bool {
+  0 <= from < graph.node_count and any target in graph.successors(from) { target == to }
+}
+
+// Every edge that was added belongs to a node, so the next node begins with none.
+pub spec fn is_finished(graph: Graph) -> Bool {
+  graph.first_edge(graph.node_count) == graph.targets.size
+}
+
+pub spec fn is_undirected(graph: Graph) -> Bool {
+  every from in 0..graph.node_count {
+    every to in graph.successors(from) { joins(graph, to, from) }
+  }
+}
+
+pub spec fn is_rising(row: [u32]) -> Bool {
+  every j in 0..row.size {
+    every i in 0..j { row[i] < row[j] }
+  }
+}
+
+// Each node lists only lower ones, in rising order and without repeats.
+pub spec fn leads_back(graph: Graph) -> Bool {
+  every rank in 0..graph.node_count {
+    is_rising(graph.successors(rank)) and every other in graph.successors(rank) { other < rank }
+  }
+}
