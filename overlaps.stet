@@ -7,9 +7,10 @@ import ./checks { check_answer }
 import ./links { Links, is_right_error, max_size }
 import ./named_rules { are_distinct, are_known, is_right_by_name, is_right_error_by_name }
 import ./names { named_answer, numbered_pairs }
-import ./rules { are_in_range, is_right }
+import ./rules { are_in_range, are_linked, has_shortest_paths, is_right }
 import ./search/groups { line_up }
 import ./search/loops { find_loop }
+import ./search/shapes { joins }
 import ./search/sweep { Sweep }
 import ./search/triples { find_triple }
 
@@ -23,6 +24,7 @@ pub type InputError = links.InputError
 pub fn arrange(node_count: Size, pairs: [(Int, Int)]) -> Answer<Int> fails InputError {
   claim succeeds == (are_in_range(node_count, pairs) and max(node_count, pairs.size) <= max_size)
   claim if succeeds { is_right(node_count, pairs, result) }
+  claim if succeeds { has_shortest_paths(node_count, pairs, result) }
   claim if fails InputError(error) { is_right_error(node_count, pairs, error) }
 
   given = Links.new(node_count, pairs)
@@ -44,6 +46,14 @@ pub fn arrange_named<Node: Key + Copy>(nodes: [Node], pairs: [(Node, Node)]) -> 
 }
 
 fn search(given: Links) -> Answer<Int> {
+  claim has_shortest_paths(given.graph.node_count, given.pairs, result)
+
+  prove every a in 0..given.graph.node_count {
+    every b in 0..given.graph.node_count {
+      joins(given.graph, a, b) == are_linked(given.pairs, a, b)
+    }
+  }
+
   order = Sweep.new(given.graph)
   if find_loop(given.graph, order) is some(nodes) { return :bare_loop(nodes) }
   by_rank = line_up(order.earlier) else return :triple(find_triple(given.graph, order))

@@ -92,3 +92,33 @@ pub spec fn is_right(node_count: Int, pairs: [(Int, Int)], answer: Answer<Int>) 
     :triple(triple) => is_triple(node_count, pairs, triple)
   }
 }
+
+// A loop's path is all but its last node, which is the one that it goes around.
+pub spec fn has_shortest_paths(node_count: Int, pairs: [(Int, Int)], answer: Answer<Int>) -> Bool {
+  match answer {
+    :intervals(_) => true
+    :bare_loop(nodes) => nodes.size > 0
+      and is_shortest(node_count, pairs, nodes[..nodes.size - 1], nodes[nodes.size - 1])
+    :triple(triple) => is_shortest(node_count, pairs, triple.a_to_b, triple.c)
+      and is_shortest(node_count, pairs, triple.b_to_c, triple.a)
+      and is_shortest(node_count, pairs, triple.c_to_a, triple.b)
+  }
+}
+
+// No shorter path has the same ends, and avoids the third node between them.
+pub spec fn is_shortest(node_count: Int, pairs: [(Int, Int)], path: [Int], third: Int) -> Bool {
+  path.size > 0 and every other: List<Int> {
+    if is_path(node_count, pairs, other, path[0], path[path.size - 1])
+        and avoids_between_ends(pairs, other, third) {
+      path.size <= other.size
+    }
+  }
+}
+
+pub spec fn avoids_between_ends<Node: Exact + Equal>(
+  pairs: [(Node, Node)],
+  path: [Node],
+  third: Node,
+) -> Bool {
+  every at in 1..path.size - 1 { path[at] != third and not are_linked(pairs, third, path[at]) }
+}

@@ -13,13 +13,16 @@
 import graph { Graph }
 import ../rules { Triple }
 import ./groups { line_up }
-import ./paths { path_around }
+import ./paths { is_shortest_around, path_around }
 import ./shapes { add_row, is_finished, is_undirected, joins }
 import ./sweep { Sweep, parent }
 
 // The sweep has to be one that found no loop, and whose groups couldn't be lined up.
 pub fn find_triple(links: Graph, sweep: Sweep) -> Triple<Int> {
   proved require is_undirected(links), sweep.nodes.size == links.node_count
+  claim is_shortest_around(links, result.a_to_b, result.c)
+  claim is_shortest_around(links, result.b_to_c, result.a)
+  claim is_shortest_around(links, result.c_to_a, result.b)
 
   a_rank = first_misfit(sweep.earlier, links.node_count)
   a: Int = sweep.nodes[a_rank]
@@ -78,6 +81,9 @@ fn links_among(links: Graph, is_kept: [Bool]) -> Graph {
 }
 
 fn path_between_tips(links: Graph, from: Int, to: Int, third: Int) -> List<Int> {
+  proved require is_undirected(links), [from, to, third].all(node => 0 <= node < links.node_count)
+  claim is_shortest_around(links, result, third)
+
   path_around(links, from, to, third) else panic("two tips have a path around the third")
 }
 
