@@ -23,6 +23,7 @@ pub fn Sweep.new(links: Graph, start: Int = 0) -> Sweep {
   claim never panics
   claim result.nodes.size == links.node_count
   claim lists_earlier(links, result.nodes, result.earlier)
+  claim is_lexicographic(links, result.nodes)
 
   var order = Partition.new(links.node_count), earlier = Graph.new(), visited = List<u32>()
   for rank in 0..links.node_count {
@@ -34,9 +35,32 @@ pub fn Sweep.new(links: Graph, start: Int = 0) -> Sweep {
 
     invariant earlier.node_count == rank and is_finished(earlier) and leads_back(earlier)
     invariant lists_earlier(links, order.items, earlier)
+    invariant every a in 0..links.node_count {
+      every b in 0..links.node_count {
+        if order.place(a) >= rank and order.place(b) >= rank {
+          lead_in(order, a, b) == lead(links, order.items[..rank], a, b)
+        }
+      }
+    }
+
+    invariant every at in 0..rank {
+      every b in 0..links.node_count {
+        if order.place(b) > at { lead(links, order.items[..at], order.items[at], b) >= 0 }
+      }
+    }
 
     node: Int = if rank == 0 { start } else { order.items[rank] }
+    spec before = order
     visit(edit order, links, node, rank, edit visited)
+    prove every at in 0..=rank { order.items[..at] == before.items[..at] }
+    prove every b in 0..links.node_count { (order.place(b) >= rank) == (before.place(b) >= rank) }
+    prove every a in 0..links.node_count {
+      every b in 0..links.node_count {
+        lead(links, order.items[..rank + 1], a, b)
+          == break_tie(lead(links, before.items[..rank], a, b), links, node, a, b)
+      }
+    }
+
     add_row(edit earlier, visited)
   }
 
@@ -58,11 +82,24 @@ fn visit(edit order: Partition, links: Graph, node: Int, rank: Int, edit visited
   }
 
   claim every at in 0..rank { visited.has(u32(at)) == joins(links, node, order.items[at]) }
+  claim every a in 0..links.node_count {
+    every b in 0..links.node_count {
+      if order.place(a) > rank and order.place(b) > rank {
+        lead_in(order, a, b) == break_tie(lead_in(old order, a, b), links, node, a, b)
+      }
+    }
+  }
 
   order.pick(node, :front)
   order.split(:front, _ => {})
   prove has_settled(order, rank + 1) and order.items[rank] == node
   prove every at in 0..rank { order.items[at] == (old order).items[at] }
+
+  prove every a in 0..links.node_count {
+    every b in 0..links.node_count {
+      if a != node and b != node { lead_in(order, a, b) == lead_in(old order, a, b) }
+    }
+  }
 
   spec alone = order
   visited.clear()
@@ -71,6 +108,11 @@ fn visit(edit order: Partition, links: Graph, node: Int, rank: Int, edit visited
     invariant every other in 0..links.node_count {
       order.part_of(other).start == alone.part_of(other).start
         and order.part_of(other).end == alone.part_of(other).end
+    }
+
+    invariant every other in 0..links.node_count {
+      order.is_at_front(other)
+        == (alone.place(other) > rank and links.successors(node)[..done].has(u32(other)))
     }
 
     invariant every at in visited { at < rank and joins(links, node, alone.items[at]) }
@@ -114,5 +156,34 @@ spec fn has_settled(order: Partition, count: Int) -> Bool {
       } else {
         order.part_of(node).start >= count
       }
+  }
+}
+
+// No node had a lead over one that was visited before it.
+pub spec fn is_lexicographic(links: Graph, nodes: [u32]) -> Bool {
+  every j in 0..nodes.size {
+    every i in 0..j { lead(links, nodes[..i], nodes[i], nodes[j]) >= 0 }
+  }
+}
+
+// Looks for the first visited node that's a neighbor of just one of the two. The result is 1 if
+// that one is `a`, -1 if it's `b`, and 0 if they're tied.
+pub spec fn lead(links: Graph, visited: [u32], a: Int, b: Int) -> Int {
+  latest = visited.last() else return 0
+  break_tie(lead(links, visited[..visited.size - 1], a, b), links, latest, a, b)
+}
+
+spec fn break_tie(so_far: Int, links: Graph, node: Int, a: Int, b: Int) -> Int {
+  if so_far != 0 { so_far } else { Int(joins(links, node, a)) - Int(joins(links, node, b)) }
+}
+
+// The same, going by whose part comes first.
+spec fn lead_in(order: Partition, a: Int, b: Int) -> Int {
+  if order.part_of(a).start < order.part_of(b).start {
+    1
+  } else if order.part_of(a).start > order.part_of(b).start {
+    -1
+  } else {
+    0
   }
 }
