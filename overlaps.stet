@@ -7,9 +7,11 @@ import ./checks { check_answer }
 import ./links { Links, is_right_error, max_size }
 import ./named_rules { are_distinct, are_known, is_right_by_name, is_right_error_by_name }
 import ./names { named_answer, numbered_pairs }
-import ./rules { are_in_range, are_linked, has_shortest_paths, is_right }
+import ./rules {
+  are_in_range, are_linked, has_bare_loop, has_shortest_paths, is_bare_loop, is_right,
+}
 import ./search/groups { line_up }
-import ./search/loops { find_loop }
+import ./search/loops { find_loop, groups_rule_out_loop }
 import ./search/shapes { joins }
 import ./search/sweep { Sweep }
 import ./search/triples { find_triple }
@@ -25,6 +27,10 @@ pub fn arrange(node_count: Size, pairs: [(Int, Int)]) -> Answer<Int> fails Input
   claim succeeds == (are_in_range(node_count, pairs) and max(node_count, pairs.size) <= max_size)
   claim if succeeds { is_right(node_count, pairs, result) }
   claim if succeeds { has_shortest_paths(node_count, pairs, result) }
+  claim if succeeds {
+    (result is :bare_loop(_)) == has_bare_loop(node_count, pairs)
+  }
+
   claim if fails InputError(error) { is_right_error(node_count, pairs, error) }
 
   given = Links.new(node_count, pairs)
@@ -47,6 +53,11 @@ pub fn arrange_named<Node: Key + Copy>(nodes: [Node], pairs: [(Node, Node)]) -> 
 
 fn search(given: Links) -> Answer<Int> {
   claim has_shortest_paths(given.graph.node_count, given.pairs, result)
+  claim if result is :bare_loop(nodes) {
+    is_bare_loop(given.graph.node_count, given.pairs, nodes)
+  } else {
+    not has_bare_loop(given.graph.node_count, given.pairs)
+  }
 
   prove every a in 0..given.graph.node_count {
     every b in 0..given.graph.node_count {
@@ -56,6 +67,10 @@ fn search(given: Links) -> Answer<Int> {
 
   order = Sweep.new(given.graph)
   if find_loop(given.graph, order) is some(nodes) { return :bare_loop(nodes) }
+  prove every nodes: List<Int> { not is_bare_loop(given.graph.node_count, given.pairs, nodes) } by {
+    groups_rule_out_loop(given.graph, order, nodes)
+  }
+
   by_rank = line_up(order.earlier) else return :triple(find_triple(given.graph, order))
 
   var intervals = copy by_rank

@@ -63,6 +63,10 @@ pub spec fn is_bare_loop(node_count: Int, pairs: [(Int, Int)], nodes: [Int]) -> 
     }
 }
 
+pub spec fn has_bare_loop(node_count: Int, pairs: [(Int, Int)]) -> Bool {
+  any nodes: List<Int> { is_bare_loop(node_count, pairs, nodes) }
+}
+
 pub spec fn is_triple(node_count: Int, pairs: [(Int, Int)], triple: Triple<Int>) -> Bool {
   is_path(node_count, pairs, triple.a_to_b, triple.a, triple.b)
     and is_path(node_count, pairs, triple.b_to_c, triple.b, triple.c)

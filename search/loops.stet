@@ -1,26 +1,45 @@
 // Looks for a loop of four or more nodes without a shortcut.
 
+part proofs/loops
+
 import graph { Graph }
-import ./paths { is_shortest_around, path_around }
-import ./shapes { is_undirected }
-import ./sweep { Sweep, parent }
+import ./paths { goes_around, has_no_shortcut, is_shortest_around, path_around }
+import ./shapes { is_rising, is_undirected, joins, rows_are_groups }
+import ./sweep { Sweep, is_lexicographic, lead, parent }
 
 // There's no such loop exactly when each node's earlier neighbors are all linked to each other.
 // It's enough to test them against its parent, since the parent's own are tested too.
 pub fn find_loop(links: Graph, sweep: Sweep) -> List<Int>? {
-  proved require is_undirected(links), sweep.nodes.size == links.node_count
+  proved require sweep.is_of(links)
+  claim never panics
+  claim terminates
   claim if result is some(nodes) {
-    nodes.size > 0 and is_shortest_around(links, nodes[..nodes.size - 1], nodes[nodes.size - 1])
+    is_loop(links, nodes)
+      and is_shortest_around(links, nodes[..nodes.size - 1], nodes[nodes.size - 1])
+  } else {
+    rows_are_groups(sweep.earlier, links.node_count)
   }
 
   for rank, node in sweep.nodes {
+    invariant rows_are_groups(sweep.earlier, rank)
+
     latest = parent(sweep.earlier, rank) else continue
-    for other in sweep.earlier.successors(rank) {
+    for done, other in sweep.earlier.successors(rank) {
+      invariant every each in sweep.earlier.successors(rank)[..done] {
+        each == latest or joins(sweep.earlier, latest, each)
+      }
+
       if other == latest or has_sorted(sweep.earlier.successors(latest), other) { continue }
 
-      var nodes = path_around(links, sweep.nodes[other], sweep.nodes[latest], node)
-        else panic("in a sweep, unlinked earlier neighbors of a node have a path around it")
+      prove other < latest < rank
+      prove joins(links, node, sweep.nodes[other]) and joins(links, node, sweep.nodes[latest])
+      prove not joins(links, sweep.nodes[latest], sweep.nodes[other])
+      proof has_path_around(links, sweep.nodes, other, latest, rank)
+      var nodes = path_around(links, sweep.nodes[other], sweep.nodes[latest], node) else never
+      spec path = nodes
+      proof closes_loop(links, path, sweep.nodes[other], sweep.nodes[latest], node)
       nodes.push(node)
+      prove nodes[..nodes.size - 1] == path
       return nodes
     }
   }
@@ -29,5 +48,20 @@ pub fn find_loop(links: Graph, sweep: Sweep) -> List<Int>? {
 }
 
 fn has_sorted(ranks: [u32], rank: u32) -> Bool {
+  proved require is_rising(ranks)
+  claim result == ranks.has(rank)
+
   ranks.get(ranks.partition_point(each => each < rank)) == rank
+}
+
+// This is `rules.is_bare_loop`, for a graph in place of its pairs.
+pub spec fn is_loop(links: Graph, nodes: [Int]) -> Bool {
+  nodes.size >= 4
+    and (every node in nodes { 0 <= node < links.node_count })
+    and every j in 0..nodes.size {
+      every i in 0..j {
+        nodes[i] != nodes[j]
+          and joins(links, nodes[i], nodes[j]) == (j == i + 1 or (i == 0 and j == nodes.size - 1))
+      }
+    }
 }

@@ -44,3 +44,12 @@ pub spec fn leads_back(graph: Graph) -> Bool {
     is_rising(graph.successors(rank)) and every other in graph.successors(rank) { other < rank }
   }
 }
+
+// In a graph that leads back, what each of the first `count` nodes lists is all linked together.
+pub spec fn rows_are_groups(graph: Graph, count: Int) -> Bool {
+  count <= graph.node_count and every rank in 0..count {
+    every b in graph.successors(rank) {
+      every a in graph.successors(rank) { a >= b or joins(graph, b, a) }
+    }
+  }
+}

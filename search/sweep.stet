@@ -21,9 +21,7 @@ pub fn Sweep.new(links: Graph, start: Int = 0) -> Sweep {
   proved require is_undirected(links)
   proved require 0 <= start < links.node_count or links.node_count == 0
   claim never panics
-  claim result.nodes.size == links.node_count
-  claim lists_earlier(links, result.nodes, result.earlier)
-  claim is_lexicographic(links, result.nodes)
+  claim result.is_of(links)
 
   var order = Partition.new(links.node_count), earlier = Graph.new(), visited = List<u32>()
   for rank in 0..links.node_count {
@@ -137,8 +135,23 @@ fn visit(edit order: Partition, links: Graph, node: Int, rank: Int, edit visited
 // The latest of a rank's earlier neighbors.
 pub fn parent(earlier: Graph, rank: Int) -> Int? { Int(try earlier.successors(rank).last()) }
 
+pub spec fn Sweep.is_of(self, links: Graph) -> Bool {
+  is_undirected(links)
+    and @nodes.size == links.node_count
+    and lists_earlier(links, @nodes, @earlier)
+    and is_lexicographic(links, @nodes)
+}
+
+pub spec fn Sweep.rank_of(self, node: Int) -> Int {
+  claim if 0 <= node < @nodes.size { 0 <= result < @nodes.size and @nodes[result] == node } by {
+    pigeonhole_in_range(@nodes, each => each, 0, @nodes.size)
+  }
+
+  @nodes.find_where(each => each == node) else 0
+}
+
 // For each rank that it has, `earlier` lists just the lower ranks whose nodes are its neighbors.
-pub spec fn lists_earlier(links: Graph, nodes: [u32], earlier: Graph) -> Bool {
+spec fn lists_earlier(links: Graph, nodes: [u32], earlier: Graph) -> Bool {
   earlier.node_count <= nodes.size and every rank in 0..earlier.node_count {
     every other in 0..rank {
       joins(earlier, rank, other) == joins(links, nodes[rank], nodes[other])

@@ -1,0 +1,113 @@
+// Shows that a sweep finds a loop exactly when the graph has one.
+
+part of loops
+
+// Two unlinked earlier neighbors of a node have a path around it.
+proof fn has_path_around(links: Graph, nodes: [u32], low: Int, middle: Int, high: Int) {
+  require is_gap(links, nodes, low, middle, high)
+  claim any path: List<Int> {
+    goes_around(links, path, nodes[low], nodes[middle], nodes[high])
+  }
+
+  path = way_around(links, nodes, low, middle, high).map(rank => Int(nodes[rank]))
+  prove goes_around(links, path, nodes[low], nodes[middle], nodes[high])
+}
+
+// Of three ranks in a sweep, the lowest is linked to the highest but not to the middle one.
+spec fn is_gap(links: Graph, nodes: [u32], low: Int, middle: Int, high: Int) -> Bool {
+  is_undirected(links)
+    and nodes.size == links.node_count
+    and is_lexicographic(links, nodes)
+    and nodes.all_distinct(node => node)
+    and (every node in nodes { node < nodes.size })
+    and 0 <= low < middle < high < nodes.size
+    and joins(links, nodes[low], nodes[high])
+    and not joins(links, nodes[low], nodes[middle])
+}
+
+// The ranks of such a path. `middle` was visited before `high` even though it isn't linked to
+// `low`, so some still lower rank put it ahead. Either that's linked to `low`, or it makes another
+// gap.
+spec fn way_around(links: Graph, nodes: [u32], low: Int, middle: Int, high: Int) -> [Int] {
+  require is_gap(links, nodes, low, middle, high)
+  decreases low
+  claim 3 <= result.size <= low + 2 and result[0] == low and result[result.size - 1] == middle
+  claim every rank in result { 0 <= rank < nodes.size }
+  claim every at in 1..result.size {
+    joins(links, nodes[result[at - 1]], nodes[result[at]])
+      and joins(links, nodes[result[at]], nodes[result[at - 1]])
+  }
+
+  claim every at in 1..result.size - 1 {
+    result[at] < low and not joins(links, nodes[result[at]], nodes[high])
+  }
+
+  lower = tie_breaker(links, nodes[..middle], nodes[middle], nodes[high])
+  prove lower < low
+    and joins(links, nodes[lower], nodes[middle])
+    and not joins(links, nodes[lower], nodes[high])
+  if joins(links, nodes[lower], nodes[low]) { return [low, lower, middle] }
+  way_around(links, nodes, lower, low, middle).reversed() + [middle]
+}
+
+// The position of the first visited node that's a neighbor of just one of the two.
+spec fn tie_breaker(links: Graph, visited: [u32], a: Int, b: Int) -> Int {
+  claim 0 <= result <= visited.size
+  claim every at in 0..result { joins(links, visited[at], a) == joins(links, visited[at], b) }
+  claim if result == visited.size {
+    lead(links, visited, a, b) == 0
+  } else {
+    joins(links, visited[result], a) != joins(links, visited[result], b)
+      and lead(links, visited, a, b) == if joins(links, visited[result], a) { 1 } else { -1 }
+  }
+
+  latest = visited.last() else return 0
+  found = tie_breaker(links, visited[..visited.size - 1], a, b)
+  if found == visited.size - 1 and joins(links, latest, a) == joins(links, latest, b) {
+    found + 1
+  } else {
+    found
+  }
+}
+
+proof fn closes_loop(links: Graph, path: [Int], from: Int, to: Int, node: Int) {
+  require is_undirected(links),
+    goes_around(links, path, from, to, node),
+    has_no_shortcut(links, path)
+  require from != to,
+    from != node,
+    to != node,
+    joins(links, node, from),
+    joins(links, node, to),
+    not joins(links, to, from)
+  claim is_loop(links, path + [node])
+}
+
+// The last of a loop's nodes to be visited has both its neighbors in its row, so they're linked.
+pub proof fn groups_rule_out_loop(links: Graph, sweep: Sweep, nodes: [Int]) {
+  require sweep.is_of(links), rows_are_groups(sweep.earlier, links.node_count)
+  claim not is_loop(links, nodes)
+
+  if not is_loop(links, nodes) { return }
+
+  ranks = nodes.map(node => sweep.rank_of(node))
+  at = highest(ranks)
+  before = if at == 0 { nodes.size - 1 } else { at - 1 }
+  after = if at == nodes.size - 1 { 0 } else { at + 1 }
+  prove joins(links, nodes[at], nodes[before]) and joins(links, nodes[at], nodes[after])
+  prove ranks[before] < ranks[at] and ranks[after] < ranks[at] and ranks[before] != ranks[after]
+  prove joins(sweep.earlier, ranks[at], ranks[before])
+    and joins(sweep.earlier, ranks[at], ranks[after])
+  prove joins(sweep.earlier, max(ranks[before], ranks[after]), min(ranks[before], ranks[after]))
+  prove joins(links, nodes[before], nodes[after]) and joins(links, nodes[after], nodes[before])
+}
+
+spec fn highest(ranks: [Int]) -> Int {
+  claim if ranks.size > 0 {
+    0 <= result < ranks.size and every rank in ranks { rank <= ranks[result] }
+  }
+
+  if ranks.size <= 1 { return 0 }
+  best = highest(ranks[..ranks.size - 1])
+  if ranks[ranks.size - 1] > ranks[best] { ranks.size - 1 } else { best }
+}
