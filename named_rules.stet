@@ -2,7 +2,7 @@
 // names and pairs, and not of the numbers that the search gives them.
 
 import ./links { InputError, max_size }
-import ./rules { Answer, Interval, Triple, are_linked, avoids, overlap }
+import ./rules { Answer, Interval, Triple, are_linked, avoids, avoids_between_ends, overlap }
 
 pub spec fn are_distinct<Node: Equal>(nodes: [Node]) -> Bool {
   every j in 0..nodes.size {
@@ -99,4 +99,37 @@ pub spec fn is_path_by_name<Node: Equal>(
     and path[path.size - 1] == to
     and (every name in path { nodes.has(name) })
     and every at in 1..path.size { are_linked(pairs, path[at - 1], path[at]) }
+}
+
+pub spec fn has_bare_loop_by_name<Node: Equal>(nodes: [Node], pairs: [(Node, Node)]) -> Bool {
+  any names: List<Node> { is_bare_loop_by_name(nodes, pairs, names) }
+}
+
+pub spec fn has_shortest_paths_by_name<Node: Equal>(
+  nodes: [Node],
+  pairs: [(Node, Node)],
+  answer: Answer<Node>,
+) -> Bool {
+  match answer {
+    :intervals(_) => true
+    :bare_loop(names) => names.size > 0
+      and is_shortest_by_name(nodes, pairs, names[..names.size - 1], names[names.size - 1])
+    :triple(triple) => is_shortest_by_name(nodes, pairs, triple.a_to_b, triple.c)
+      and is_shortest_by_name(nodes, pairs, triple.b_to_c, triple.a)
+      and is_shortest_by_name(nodes, pairs, triple.c_to_a, triple.b)
+  }
+}
+
+pub spec fn is_shortest_by_name<Node: Equal>(
+  nodes: [Node],
+  pairs: [(Node, Node)],
+  path: [Node],
+  third: Node,
+) -> Bool {
+  path.size > 0 and every other: List<Node> {
+    if is_path_by_name(nodes, pairs, other, path[0], path[path.size - 1])
+        and avoids_between_ends(pairs, other, third) {
+      path.size <= other.size
+    }
+  }
 }

@@ -1,8 +1,16 @@
 // Translates between the caller's names for nodes and their positions in the caller's list.
 
+part proofs/names
+
 import ./links { InputError }
-import ./named_rules { are_distinct, are_known, is_right_by_name, is_right_error_by_name }
-import ./rules { Answer, Triple, are_linked, is_right }
+import ./named_rules {
+  are_distinct, are_known, has_bare_loop_by_name, has_shortest_paths_by_name, is_bare_loop_by_name,
+  is_path_by_name, is_right_by_name, is_right_error_by_name, is_shortest_by_name,
+}
+import ./rules {
+  Answer, Triple, are_linked, avoids, avoids_between_ends, has_bare_loop, has_shortest_paths,
+  is_bare_loop, is_path, is_right, is_shortest,
+}
 
 // Each numbered pair holds the positions of that pair's two names.
 pub spec fn is_numbering<Node: Equal>(
@@ -44,7 +52,9 @@ pub fn numbered_pairs<Node: Key + Copy>(nodes: [Node], pairs: [(Node, Node)]) ->
   numbered
 }
 
-pub fn named_answer<Node: Copy>(nodes: [Node], take answer: Answer<Int>) -> Answer<Node> {
+pub fn named_answer<Node: Equal + Copy>(nodes: [Node], take answer: Answer<Int>) -> Answer<Node> {
+  claim is_translation(nodes, old answer, result)
+
   match take answer {
     :intervals(intervals) => :intervals(intervals)
     :bare_loop(numbers) => :bare_loop(numbers.map(at => nodes[at]))

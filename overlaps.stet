@@ -5,8 +5,11 @@ pub module
 
 import ./checks { check_answer }
 import ./links { Links, is_right_error, max_size }
-import ./named_rules { are_distinct, are_known, is_right_by_name, is_right_error_by_name }
-import ./names { named_answer, numbered_pairs }
+import ./named_rules {
+  are_distinct, are_known, has_bare_loop_by_name, has_shortest_paths_by_name, is_right_by_name,
+  is_right_error_by_name,
+}
+import ./names { answer_carries_over, named_answer, numbered_pairs }
 import ./rules {
   are_in_range, are_linked, has_bare_loop, has_shortest_paths, is_bare_loop, is_right,
 }
@@ -45,10 +48,19 @@ pub fn arrange_named<Node: Key + Copy>(nodes: [Node], pairs: [(Node, Node)]) -> 
   claim succeeds
     == (are_distinct(nodes) and are_known(nodes, pairs) and max(nodes.size, pairs.size) <= max_size)
   claim if succeeds { is_right_by_name(nodes, pairs, result) }
+  claim if succeeds { has_shortest_paths_by_name(nodes, pairs, result) }
+  claim if succeeds {
+    (result is :bare_loop(_)) == has_bare_loop_by_name(nodes, pairs)
+  }
+
   claim if fails InputError(error) { is_right_error_by_name(nodes, pairs, error) }
 
   numbered = numbered_pairs(nodes, pairs)
-  named_answer(nodes, arrange(nodes.size, numbered))
+  answer = arrange(nodes.size, numbered)
+  spec by_number = answer
+  named = named_answer(nodes, answer)
+  proof answer_carries_over(nodes, pairs, numbered, by_number, named)
+  named
 }
 
 fn search(given: Links) -> Answer<Int> {

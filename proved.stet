@@ -6,7 +6,7 @@ part proofs/named
 import ./named_rules {
   are_distinct, are_known, is_arrangement_by_name, is_bare_loop_by_name, is_triple_by_name,
 }
-import ./names { is_numbering }
+import ./names { is_numbering, links_match, position }
 import ./overlaps { arrange, arrange_named }
 import ./rules {
   Answer, Interval, Triple, are_linked, avoids, is_arrangement, is_bare_loop, is_path, is_triple,

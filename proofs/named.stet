@@ -42,25 +42,10 @@ pub fn arrange_real_named_overlaps<Node: Key + Copy>(
   answer
 }
 
-spec fn position<Node: Equal>(nodes: [Node], name: Node) -> Int {
-  claim if nodes.has(name) { 0 <= result < nodes.size and nodes[result] == name }
-
-  nodes.find(name) else 0
-}
-
 spec fn by_position<Node: Equal>(nodes: [Node], pairs: [(Node, Node)]) -> [(Int, Int)] {
   claim if are_known(nodes, pairs) { is_numbering(nodes, pairs, result) }
 
   pairs.map(pair => (position(nodes, pair.0), position(nodes, pair.1)))
-}
-
-proof fn links_match<Node: Equal>(nodes: [Node], pairs: [(Node, Node)], numbered: [(Int, Int)]) {
-  require are_distinct(nodes), is_numbering(nodes, pairs, numbered)
-  claim every a in 0..nodes.size {
-    every b in 0..nodes.size {
-      are_linked(numbered, a, b) == are_linked(pairs, nodes[a], nodes[b])
-    }
-  }
 }
 
 proof fn named_loop_rules_out<Node: Equal>(
