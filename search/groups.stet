@@ -3,11 +3,12 @@
 
 import graph { Graph }
 import ../rules { Interval }
+import ./columns { Columns }
 import ./partition { Partition, Side }
 import ./sweep { parent }
 
 // Groups are numbered in the order that the sweep completed them.
-type Groups { count: Int, members: Graph, of_rank: Graph }
+type Groups { count: Int, members: Graph, of_rank: Columns }
 
 // Returns each rank's interval, which runs from the place of its first group to that of its last,
 // or none if the groups can't be lined up. `earlier` has to come from a sweep that found no loop.
@@ -17,7 +18,7 @@ pub fn line_up(earlier: Graph) -> List<Interval>? {
 
   var intervals = List<Interval>()
   for rank in 0..earlier.node_count {
-    own = groups.of_rank.successors(rank)
+    own = groups.of_rank.of(rank)
     span = span_of(order, own)
     if span.last - span.first + 1 != own.size { return none }
     intervals.push(span)
@@ -45,15 +46,12 @@ fn Groups.new(earlier: Graph) -> Groups {
     members.end_node()
   }
 
-  // A Graph needs a row for each target, and the targets here are ranks.
-  count = members.node_count
-  for _ in count..earlier.node_count { members.end_node() }
-  Groups { count, of_rank: members.reversed(), members }
+  Groups { count: members.node_count, of_rank: Columns.new(members, earlier.node_count), members }
 }
 
 // Puts the groups in an order that keeps each node's together, if any order does.
 fn Groups.order(self) -> Partition {
-  var order = Partition.new(@count), pivots = Pivots.new(@members.node_count)
+  var order = Partition.new(@count), pivots = Pivots.new(@of_rank.size)
   for group in reverse 0..@count {
     // Nothing more is forced. Every later group is alone by now, so the sweep completed this one
     // last of those in its part, and such a group can always go at the part's end.
@@ -62,7 +60,7 @@ fn Groups.order(self) -> Partition {
 
     // A node with groups in several parts forces its outermost ones to move toward the others.
     while pivots.waiting.pop() is some(rank) {
-      own = @of_rank.successors(rank)
+      own = @of_rank.of(rank)
       span = span_of(order, own)
       first_part = order.part(order.items[span.first])
       last_part = order.part(order.items[span.last])
@@ -111,7 +109,7 @@ fn Pivots.add_split_nodes(edit self, groups: Groups, half: [u32]) {
   for group in half {
     for rank in groups.members.successors(group) {
       inside = replace(edit @groups_in_half[rank], 0)
-      if not @was_added[rank] and 0 < inside < groups.of_rank.successors(rank).size {
+      if not @was_added[rank] and 0 < inside < groups.of_rank.of(rank).size {
         @was_added[rank] = true
         @waiting.push(rank)
       }

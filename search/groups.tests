@@ -8,7 +8,7 @@ fn sweep_of(size: Size, pairs: [(Int, Int)]) -> Sweep { Sweep.new(Links.new(size
 
 test "two triangles that share a side are two groups, and a lone node is a third" {
   groups = Groups.new(sweep_of(5, [(0, 1), (0, 2), (1, 2), (1, 3), (2, 3)]).earlier)
-  expect groups.members.to_lists()[..groups.count] == [[0, 1, 2], [1, 2, 3], [4]]
+  expect groups.members.to_lists() == [[0, 1, 2], [1, 2, 3], [4]]
 }
 
 test "a chain's intervals each touch the next" {
