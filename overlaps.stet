@@ -13,7 +13,7 @@ import ./names { answer_carries_over, named_answer, numbered_pairs }
 import ./rules {
   are_in_range, are_linked, has_bare_loop, has_shortest_paths, is_bare_loop, is_right,
 }
-import ./search/groups { line_up }
+import ./search/line { line_up }
 import ./search/loops { find_loop, groups_rule_out_loop }
 import ./search/shapes { joins }
 import ./search/sweep { Sweep }

@@ -1,118 +1,123 @@
-// Lines up the groups of mutually linked nodes (the maximal cliques) so that each node's groups are
-// consecutive. The method is that of Habib, McConnell, Paul and Viennot (2000).
+// Finds the groups of mutually linked nodes that no other node could join (the maximal cliques).
+
+part proofs/groups
 
 import graph { Graph }
-import ../rules { Interval }
-import ./columns { Columns }
-import ./partition { Partition, Side }
+import ./columns { Columns, has_sorted_rows }
+import ./shapes { add_row, is_finished, is_rising, is_swept, joins }
 import ./sweep { parent }
 
 // Groups are numbered in the order that the sweep completed them.
-type Groups { count: Int, members: Graph, of_rank: Columns }
+pub type Groups {
+  pub readonly count: Size,
+  pub readonly members: Graph,
+  pub readonly of_rank: Columns,
+}
+  claim @count == @members.node_count and has_sorted_rows(@members, @of_rank.size)
+  claim @of_rank.are_of(@members) and @of_rank.size <= 1 << 30
 
-// Returns each rank's interval, which runs from the place of its first group to that of its last,
-// or none if the groups can't be lined up. `earlier` has to come from a sweep that found no loop.
-pub fn line_up(earlier: Graph) -> List<Interval>? {
-  groups = Groups.new(earlier)
-  order = groups.order()
+// `earlier` has to come from a sweep that found no loop.
+pub fn Groups.new(earlier: Graph) -> Groups {
+  proved require is_swept(earlier)
+  claim never panics
+  claim result.are_of(earlier)
 
-  var intervals = List<Interval>()
+  completes_group = find_tops(earlier)
+  var members = Graph.new(), row = List<u32>()
+  spec var tops = List<Int>()
   for rank in 0..earlier.node_count {
-    own = groups.of_rank.of(rank)
-    span = span_of(order, own)
-    if span.last - span.first + 1 != own.size { return none }
-    intervals.push(span)
+    invariant is_finished(members), members.node_count == tops.size, tops.size <= rank
+    invariant every j in 0..tops.size {
+      0 <= tops[j] < rank and completes_group[tops[j]] and every i in 0..j { tops[i] < tops[j] }
+    }
+
+    invariant every top in 0..rank {
+      if completes_group[top] { tops.has(top) }
+    }
+
+    invariant every group, top in tops {
+      members.successors(group) == earlier.successors(top) + [u32(top)]
+    }
+
+    if not completes_group[rank] { continue }
+    row.clear()
+    row.extend(earlier.successors(rank))
+    row.push(u32(rank))
+    add_row(edit members, row)
+    spec tops = tops + [rank]
   }
 
-  intervals
+  groups = Groups {
+    count: members.node_count,
+    of_rank: Columns.new(members, earlier.node_count),
+    members,
+  }
+
+  proof tops_make_groups(earlier, groups, tops)
+  groups
 }
 
 // A node and its earlier neighbors are all linked. They're a whole group unless some later node has
 // just those as its own earlier neighbors.
-fn Groups.new(earlier: Graph) -> Groups {
+fn find_tops(earlier: Graph) -> List<Bool> {
+  proved require is_swept(earlier)
+  claim never panics
+  claim result.size == earlier.node_count
+  claim every top, flag in result {
+    flag == every rank in 0..earlier.node_count { not extends(earlier, rank, top) }
+  }
+
   var completes_group = List.filled(earlier.node_count, true)
   for rank in 0..earlier.node_count {
+    invariant completes_group.size == earlier.node_count
+    invariant every top, flag in completes_group {
+      flag == every other in 0..rank { not extends(earlier, other, top) }
+    }
+
     latest = parent(earlier, rank) else continue
     if earlier.successors(rank).size > earlier.successors(latest).size {
       completes_group[latest] = false
     }
   }
 
-  var members = Graph.new()
-  for rank in 0..earlier.node_count {
-    if not completes_group[rank] { continue }
-    for other in earlier.successors(rank) { members.add(other) }
-    members.add(rank)
-    members.end_node()
-  }
-
-  Groups { count: members.node_count, of_rank: Columns.new(members, earlier.node_count), members }
+  completes_group
 }
 
-// Puts the groups in an order that keeps each node's together, if any order does.
-fn Groups.order(self) -> Partition {
-  var order = Partition.new(@count), pivots = Pivots.new(@of_rank.size)
-  for group in reverse 0..@count {
-    // Nothing more is forced. Every later group is alone by now, so the sweep completed this one
-    // last of those in its part, and such a group can always go at the part's end.
-    order.pick(group, :back)
-    order.split(:back, half => pivots.add_split_nodes(self, half))
+pub spec fn Groups.has(self, group: Int, rank: Int) -> Bool { joins(@members, group, rank) }
 
-    // A node with groups in several parts forces its outermost ones to move toward the others.
-    while pivots.waiting.pop() is some(rank) {
-      own = @of_rank.of(rank)
-      span = span_of(order, own)
-      first_part = order.part(order.items[span.first])
-      last_part = order.part(order.items[span.last])
-      for (part, side) in [(first_part, Side.back), (last_part, Side.front)] {
-        for each in own {
-          if order.part(each) == part { order.pick(each, side) }
-        }
+// The rank that completed a group.
+pub spec fn Groups.top(self, group: Int) -> Int {
+  if 0 <= group < @count { Int(@members.successors(group).last() else 0) } else { 0 }
+}
 
-        order.split(side, half => pivots.add_split_nodes(self, half))
+// Whether these are all the groups, in order.
+pub spec fn Groups.are_of(self, earlier: Graph) -> Bool {
+  @of_rank.size == earlier.node_count
+    and (every group in 0..@count {
+      0 <= @top(group) < earlier.node_count and is_top(earlier, @top(group))
+    })
+    and (every b in 0..@count {
+      every a in 0..b { @top(a) < @top(b) }
+    })
+    and (every group in 0..@count {
+      every rank in 0..earlier.node_count {
+        @has(group, rank) == (rank == @top(group) or joins(earlier, @top(group), rank))
       }
+    })
+    and every rank in 0..earlier.node_count {
+      any group in 0..@count { holds_row(earlier, @top(group), rank) }
     }
-  }
-
-  order
 }
 
-// The first and last places of some groups, of which there has to be at least one.
-fn span_of(order: Partition, groups: [u32]) -> Interval {
-  var first = order.place(groups[0]), last = first
-  for group in groups[1..] {
-    first = min(first, order.place(group))
-    last = max(last, order.place(group))
-  }
-
-  Interval { first, last }
+// No later rank is linked to this one and to all its earlier neighbors.
+pub spec fn is_top(earlier: Graph, rank: Int) -> Bool {
+  every later in rank + 1..earlier.node_count { not holds_row(earlier, later, rank) }
 }
 
-// The nodes whose groups have come to lie in more than one part. Each has to be handled just once,
-// since its groups then fill whole parts.
-type Pivots { waiting: List<u32>, was_added: List<Bool>, groups_in_half: List<u32> }
-
-fn Pivots.new(size: Size) -> Pivots {
-  Pivots {
-    waiting: [],
-    was_added: List.filled(size, false),
-    groups_in_half: List.filled(size, u32(0)),
-  }
-}
-
-// Adds the nodes that have a group in this half of a part that was just split, and one outside it.
-fn Pivots.add_split_nodes(edit self, groups: Groups, half: [u32]) {
-  for group in half {
-    for rank in groups.members.successors(group) { @groups_in_half[rank] += 1 }
-  }
-
-  for group in half {
-    for rank in groups.members.successors(group) {
-      inside = replace(edit @groups_in_half[rank], 0)
-      if not @was_added[rank] and 0 < inside < groups.of_rank.of(rank).size {
-        @was_added[rank] = true
-        @waiting.push(rank)
-      }
-    }
-  }
+// Whether `holder` is this rank, or else lists it and all that it lists.
+pub spec fn holds_row(earlier: Graph, holder: Int, rank: Int) -> Bool {
+  holder == rank
+    or (joins(earlier, holder, rank) and every other in 0..rank {
+      if joins(earlier, rank, other) { joins(earlier, holder, other) }
+    })
 }

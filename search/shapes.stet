@@ -53,3 +53,27 @@ pub spec fn rows_are_groups(graph: Graph, count: Int) -> Bool {
     }
   }
 }
+
+// Where a later rank has a neighbor that an earlier one lacks, the earlier one has a still lower
+// neighbor that the later one lacks. This is what a lexicographic order comes to.
+pub spec fn keeps_leads(graph: Graph) -> Bool {
+  opaque
+  every high in 0..graph.node_count {
+    every middle in 0..high {
+      every low in 0..middle {
+        if joins(graph, high, low) and not joins(graph, middle, low) {
+          has_lead_below(graph, middle, high, low)
+        }
+      }
+    }
+  }
+}
+
+pub spec fn has_lead_below(graph: Graph, a: Int, b: Int, limit: Int) -> Bool {
+  any lower in 0..limit { joins(graph, a, lower) and not joins(graph, b, lower) }
+}
+
+// What's known of `Sweep.earlier` once no loop has been found.
+pub spec fn is_swept(earlier: Graph) -> Bool {
+  leads_back(earlier) and rows_are_groups(earlier, earlier.node_count) and keeps_leads(earlier)
+}

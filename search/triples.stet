@@ -12,7 +12,7 @@
 
 import graph { Graph }
 import ../rules { Triple }
-import ./groups { line_up }
+import ./line { line_up }
 import ./paths { is_shortest_around, path_around }
 import ./shapes { add_row, is_finished, is_undirected, joins }
 import ./sweep { Sweep, parent }
