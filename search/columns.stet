@@ -91,7 +91,12 @@ pub fn Columns.new(rows: Graph, size: Size) -> Columns {
 }
 
 // The nodes that lead to a target, in rising order.
-pub fn Columns.of(self, target: Int) -> [u32] { @nodes[@starts[target]..@starts[target + 1]] }
+pub fn Columns.of(self, target: Int) -> [u32] {
+  require 0 <= target < @size
+  claim never panics
+
+  @nodes[@starts[target]..@starts[target + 1]]
+}
 
 fn column_sizes(rows: Graph, size: Size) -> List<Int> {
   proved require has_sorted_rows(rows, size), size <= 1 << 30

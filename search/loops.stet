@@ -5,7 +5,7 @@ part proofs/loops
 import graph { Graph }
 import ./paths { goes_around, has_no_shortcut, is_shortest_around, path_around }
 import ./shapes { is_rising, is_undirected, joins, rows_are_groups }
-import ./sweep { Sweep, is_lexicographic, lead, parent }
+import ./sweep { Sweep, is_lexicographic, parent, tie_breaker }
 
 // There's no such loop exactly when each node's earlier neighbors are all linked to each other.
 // It's enough to test them against its parent, since the parent's own are tested too.

@@ -77,3 +77,16 @@ pub spec fn has_lead_below(graph: Graph, a: Int, b: Int, limit: Int) -> Bool {
 pub spec fn is_swept(earlier: Graph) -> Bool {
   leads_back(earlier) and rows_are_groups(earlier, earlier.node_count) and keeps_leads(earlier)
 }
+
+pub spec fn lead_below(graph: Graph, low: Int, middle: Int, high: Int) -> Int {
+  require keeps_leads(graph), 0 <= low < middle < high
+  require joins(graph, high, low), not joins(graph, middle, low)
+  claim 0 <= result < low and joins(graph, middle, result) and not joins(graph, high, result)
+
+  proof unfold keeps_leads(graph)
+  prove has_lead_below(graph, middle, high, low)
+
+  range_list(0, low)
+      .find_where(lower => joins(graph, middle, lower) and not joins(graph, high, lower))
+    else 0
+}

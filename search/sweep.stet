@@ -3,9 +3,13 @@
 //
 // A node's rank is its position in that order. The rest of the search works on ranks.
 
+part proofs/sweep
+
 import graph { Graph }
 import ./partition { Partition }
-import ./shapes { add_row, is_finished, is_rising, is_undirected, joins, leads_back }
+import ./shapes {
+  add_row, has_lead_below, is_finished, is_rising, is_undirected, joins, keeps_leads, leads_back,
+}
 
 pub type Sweep {
   // The node that has each rank.
@@ -13,7 +17,7 @@ pub type Sweep {
   // For each rank, its neighbors of lower rank, in rising order and without repeats.
   pub readonly earlier: Graph,
 }
-  claim @earlier.node_count == @nodes.size and leads_back(@earlier)
+  claim @earlier.node_count == @nodes.size and leads_back(@earlier) and keeps_leads(@earlier)
   claim every node in @nodes { node < @nodes.size }
   claim @nodes.all_distinct(node => node)
 
@@ -22,11 +26,12 @@ pub fn Sweep.new(links: Graph, start: Int = 0) -> Sweep {
   proved require 0 <= start < links.node_count or links.node_count == 0
   claim never panics
   claim result.is_of(links)
+  claim links.node_count == 0 or result.nodes[0] == start
 
   var order = Partition.new(links.node_count), earlier = Graph.new(), visited = List<u32>()
   for rank in 0..links.node_count {
     invariant order.items.size == links.node_count
-    invariant has_settled(order, rank)
+    invariant has_settled(order, rank), rank == 0 or order.items[0] == start
     invariant if rank == 0 {
       every node in 0..links.node_count { order.part_of(node).start == 0 }
     }
@@ -62,6 +67,7 @@ pub fn Sweep.new(links: Graph, start: Int = 0) -> Sweep {
     add_row(edit earlier, visited)
   }
 
+  proof order_keeps_leads(links, order.items, earlier)
   Sweep { nodes: order.items, earlier }
 }
 
@@ -181,7 +187,7 @@ pub spec fn is_lexicographic(links: Graph, nodes: [u32]) -> Bool {
 
 // Looks for the first visited node that's a neighbor of just one of the two. The result is 1 if
 // that one is `a`, -1 if it's `b`, and 0 if they're tied.
-pub spec fn lead(links: Graph, visited: [u32], a: Int, b: Int) -> Int {
+spec fn lead(links: Graph, visited: [u32], a: Int, b: Int) -> Int {
   latest = visited.last() else return 0
   break_tie(lead(links, visited[..visited.size - 1], a, b), links, latest, a, b)
 }

@@ -10,16 +10,20 @@
 // and do that twice more, each time beginning with the tips that are known so as to end at a new
 // one.
 
+part proofs/triples
+
 import graph { Graph }
 import ../rules { Triple }
 import ./line { line_up }
+import ./loops { groups_rule_out_loop, is_loop, no_loop_leaves_groups }
 import ./paths { is_shortest_around, path_around }
-import ./shapes { add_row, is_finished, is_undirected, joins }
-import ./sweep { Sweep, parent }
+import ./pieces { is_lineage, lineage, piece_of }
+import ./shapes { add_row, is_finished, is_swept, is_undirected, joins }
+import ./sweep { Sweep }
 
 // The sweep has to be one that found no loop, and whose groups couldn't be lined up.
 pub fn find_triple(links: Graph, sweep: Sweep) -> Triple<Int> {
-  proved require is_undirected(links), sweep.nodes.size == links.node_count
+  proved require sweep.is_of(links), is_swept(sweep.earlier)
   claim is_shortest_around(links, result.a_to_b, result.c)
   claim is_shortest_around(links, result.b_to_c, result.a)
   claim is_shortest_around(links, result.c_to_a, result.b)
@@ -29,7 +33,9 @@ pub fn find_triple(links: Graph, sweep: Sweep) -> Triple<Int> {
 
   var is_kept = List.filled(links.node_count, false)
   for node in sweep.nodes[..a_rank + 1] { is_kept[node] = true }
-  from_a = Sweep.new(links_among(links, is_kept), a)
+  kept = links_among(links, is_kept)
+  from_a = Sweep.new(kept, a)
+  proof still_has_no_loop(links, sweep, is_kept, kept, from_a)
   b_rank = first_misfit(from_a.earlier, a_rank + 1)
   b: Int = from_a.nodes[b_rank]
 
@@ -51,12 +57,7 @@ pub fn find_triple(links: Graph, sweep: Sweep) -> Triple<Int> {
 fn links_among(links: Graph, is_kept: [Bool]) -> Graph {
   proved require is_undirected(links), is_kept.size == links.node_count
   claim never panics
-  claim result.node_count == links.node_count, is_undirected(result)
-  claim every a in 0..links.node_count {
-    every b in 0..links.node_count {
-      joins(result, a, b) == (is_kept[a] and is_kept[b] and joins(links, a, b))
-    }
-  }
+  claim keeps_only(links, is_kept, result), is_undirected(result)
 
   var kept = Graph.new(), row = List<u32>()
   for node in 0..links.node_count {
@@ -71,12 +72,7 @@ fn links_among(links: Graph, is_kept: [Bool]) -> Graph {
     add_row(edit kept, row)
   }
 
-  prove every a in 0..links.node_count {
-    every b in 0..links.node_count {
-      joins(kept, a, b) == (is_kept[a] and is_kept[b] and joins(links, a, b))
-    }
-  }
-
+  prove keeps_only(links, is_kept, kept)
   kept
 }
 
@@ -90,38 +86,10 @@ fn path_between_tips(links: Graph, from: Int, to: Int, third: Int) -> List<Int> 
 // Begins with the ranks in `given`, adds those below `limit` in order, and returns the one at which
 // they stop fitting on a line. It uses binary search, since adding a node never mends a misfit.
 fn first_misfit(earlier: Graph, limit: Int, given: [Int] = []) -> Int {
+  proved require is_swept(earlier), 0 <= limit <= earlier.node_count, is_lineage(earlier, given)
+  claim 0 <= result < limit
+
   misfit = limit.partition_point(last => line_up(piece_of(earlier, last + 1, given)) is not none)
   if misfit == limit { panic("the nodes that were kept still don't fit on a line") }
   misfit
-}
-
-// A rank and its ancestors, in rising order. They include all of their own earlier neighbors.
-fn lineage(earlier: Graph, rank: Int) -> List<Int> {
-  var ranks: List<Int> = [rank]
-  while parent(earlier, ranks[ranks.size - 1]) is some(latest) { ranks.push(latest) }
-  ranks.reverse()
-  ranks
-}
-
-// Keeps the first `count` ranks and a lineage, and renumbers them to close the gaps. No rank that's
-// kept loses an earlier neighbor, so a sweep of just these could have visited them in this order.
-fn piece_of(earlier: Graph, count: Int, ancestors: [Int]) -> Graph {
-  var piece = Graph.new()
-  for rank in 0..count {
-    for other in earlier.successors(rank) { piece.add(other) }
-    piece.end_node()
-  }
-
-  later = ancestors[ancestors.partition_point(rank => rank < count)..]
-  var new_ranks = List.filled((later.last() else -1) + 1, u32(0))
-  for rank in later {
-    new_ranks[rank] = u32(piece.node_count)
-    for other in earlier.successors(rank) {
-      piece.add(if other < count { other } else { new_ranks[other] })
-    }
-
-    piece.end_node()
-  }
-
-  piece
 }

@@ -50,26 +50,6 @@ spec fn way_around(links: Graph, nodes: [u32], low: Int, middle: Int, high: Int)
   way_around(links, nodes, lower, low, middle).reversed() + [middle]
 }
 
-// The position of the first visited node that's a neighbor of just one of the two.
-spec fn tie_breaker(links: Graph, visited: [u32], a: Int, b: Int) -> Int {
-  claim 0 <= result <= visited.size
-  claim every at in 0..result { joins(links, visited[at], a) == joins(links, visited[at], b) }
-  claim if result == visited.size {
-    lead(links, visited, a, b) == 0
-  } else {
-    joins(links, visited[result], a) != joins(links, visited[result], b)
-      and lead(links, visited, a, b) == if joins(links, visited[result], a) { 1 } else { -1 }
-  }
-
-  latest = visited.last() else return 0
-  found = tie_breaker(links, visited[..visited.size - 1], a, b)
-  if found == visited.size - 1 and joins(links, latest, a) == joins(links, latest, b) {
-    found + 1
-  } else {
-    found
-  }
-}
-
 proof fn closes_loop(links: Graph, path: [Int], from: Int, to: Int, node: Int) {
   require is_undirected(links),
     goes_around(links, path, from, to, node),
@@ -110,4 +90,54 @@ spec fn highest(ranks: [Int]) -> Int {
   if ranks.size <= 1 { return 0 }
   best = highest(ranks[..ranks.size - 1])
   if ranks[ranks.size - 1] > ranks[best] { ranks.size - 1 } else { best }
+}
+
+// This is the converse, for a sweep that isn't searched for loops.
+pub proof fn no_loop_leaves_groups(links: Graph, sweep: Sweep) {
+  require sweep.is_of(links), every nodes: List<Int> { not is_loop(links, nodes) }
+  claim rows_are_groups(sweep.earlier, links.node_count)
+
+  earlier = sweep.earlier
+  nodes = sweep.nodes
+  prove every high in 0..nodes.size {
+    every middle in earlier.successors(high) {
+      every low in earlier.successors(high) { low >= middle or joins(earlier, middle, low) }
+    }
+  } by {
+    prove joins(earlier, high, low) and joins(earlier, high, middle) and middle < high
+    prove joins(links, nodes[high], nodes[low])
+      and joins(links, nodes[high], nodes[middle])
+      and not joins(links, nodes[middle], nodes[low])
+    path = way_around(links, nodes, low, middle, high).map(rank => Int(nodes[rank]))
+    prove goes_around(links, path, nodes[low], nodes[middle], nodes[high])
+    direct = without_shortcuts(links, path, nodes[low], nodes[middle], nodes[high])
+    closes_loop(links, direct, nodes[low], nodes[middle], nodes[high])
+  }
+}
+
+spec fn without_shortcuts(links: Graph, path: [Int], from: Int, to: Int, node: Int) -> [Int] {
+  require goes_around(links, path, from, to, node)
+  decreases path.size
+  claim goes_around(links, result, from, to, node) and result.size <= path.size
+  claim has_no_shortcut(links, result)
+
+  for j in 0..path.size {
+    invariant has_no_shortcut(links, path[..j])
+
+    for i in 0..j {
+      invariant every k in 0..i {
+        path[k] != path[j] and (j == k + 1 or not joins(links, path[k], path[j]))
+      }
+
+      if path[i] == path[j] {
+        return without_shortcuts(links, path[..i] + path[j..], from, to, node)
+      }
+
+      if j > i + 1 and joins(links, path[i], path[j]) {
+        return without_shortcuts(links, path[..=i] + path[j..], from, to, node)
+      }
+    }
+  }
+
+  path
 }
