@@ -5,6 +5,7 @@ import graph { Graph }
 import ../rules { Interval }
 import ./groups { Groups }
 import ./partition { Partition, Side }
+import ./pivots { Pivots, is_spread }
 import ./shapes { is_swept }
 
 // Returns each rank's interval, which runs from the place of its first group to that of its last,
@@ -28,34 +29,110 @@ pub fn line_up(earlier: Graph) -> List<Interval>? {
 
 // Puts the groups in an order that keeps each node's together, if any order does.
 fn order_of(groups: Groups) -> Partition {
+  claim never panics
+  claim terminates
+  claim result.items.size == groups.count
+
   var order = Partition.new(groups.count), pivots = Pivots.new(groups.of_rank.size)
   for group in reverse 0..groups.count {
+    invariant order.has_no_picks(), pivots.are_of(groups, order.starts())
+
     // Nothing more is forced. Every later group is alone by now, so the sweep completed this one
     // last of those in its part, and such a group can always go at the part's end.
-    order.pick(group, :back)
-    order.split(:back, half => pivots.add_split_nodes(groups, half))
+    move(groups, [u32(group)], group, :back, edit order, edit pivots)
 
     // A node with groups in several parts forces its outermost ones to move toward the others.
-    while pivots.waiting.pop() is some(rank) {
+    while pivots.next() is some(rank) {
+      invariant order.has_no_picks(), pivots.are_of(groups, order.starts())
+      decreases pivots.work_left()
+
       own = groups.of_rank.of(rank)
       span = span_of(order, own)
-      first_part = order.part(order.items[span.first])
-      last_part = order.part(order.items[span.last])
-      for (part, side) in [(first_part, Side.back), (last_part, Side.front)] {
-        for each in own {
-          if order.part(each) == part { order.pick(each, side) }
-        }
-
-        order.split(side, half => pivots.add_split_nodes(groups, half))
-      }
+      first = order.items[span.first]
+      last = order.items[span.last]
+      move(groups, own, first, :back, edit order, edit pivots)
+      move(groups, own, last, :front, edit order, edit pivots)
     }
   }
 
   order
 }
 
-// The first and last places of some groups, of which there has to be at least one.
+// Cuts the part that `anchor` is in, so that its chosen groups are on one side of the rest.
+fn move(
+  groups: Groups,
+  chosen: [u32],
+  anchor: Int,
+  side: Side,
+  edit order: Partition,
+  edit pivots: Pivots,
+) {
+  proved require order.has_no_picks(), pivots.are_of(groups, order.starts())
+  proved require 0 <= anchor < groups.count, every group in chosen { group < groups.count }
+  claim never panics
+  claim terminates
+  claim order.has_no_picks(), pivots.are_of(groups, order.starts()), pivots.follow(old pivots)
+  claim is_move((old order).starts(), order.starts(), chosen, anchor, side)
+
+  spec before = order
+  part = order.part(anchor)
+  for done, group in chosen {
+    invariant order.items.size == groups.count
+    invariant every each in 0..groups.count {
+      order.part(each) == before.part(each)
+        and order.part_of(each).start == before.part_of(each).start
+        and order.part_of(each).end == before.part_of(each).end
+        and order.is_picked(each, side)
+          == (before.part(each) == part and chosen[..done].has(u32(each)))
+    }
+
+    if order.part(group) == part { order.pick(group, side) }
+  }
+
+  known = order.parts.size
+  spec picked = order
+  order.split(side)
+  spec starts = order.starts()
+  prove is_move(before.starts(), starts, chosen, anchor, side)
+  prove every a in 0..groups.count {
+    every b in 0..groups.count {
+      if before.starts()[a] == before.starts()[b] and starts[a] != starts[b] {
+        order.part(a) >= known or order.part(b) >= known
+      }
+    }
+  }
+
+  for number in known..order.parts.size {
+    invariant pivots.follow(old pivots)
+    invariant every rank, flag in pivots.was_added {
+      if flag { is_spread(groups, starts, rank) }
+    }
+
+    invariant every rank, flag in pivots.was_added {
+      flag or every a in 0..groups.count {
+        every b in 0..groups.count {
+          if groups.has(a, rank) and groups.has(b, rank) and known <= order.part(a) < number {
+            starts[a] == starts[b]
+          }
+        }
+      }
+    }
+
+    half = order.parts[number]
+    items = order.items[half.start..half.end]
+    prove every each in 0..groups.count { items.has(u32(each)) == (order.part(each) == number) }
+    pivots.add_split_nodes(groups, items)
+  }
+}
+
+// The first and last places of some groups.
 fn span_of(order: Partition, groups: [u32]) -> Interval {
+  proved require groups.size > 0, every group in groups { group < order.items.size }
+  claim never panics
+  claim 0 <= result.first <= result.last and result.last < order.items.size
+  claim groups.has(order.items[result.first]) and groups.has(order.items[result.last])
+  claim every group in groups { result.first <= order.place(group) <= result.last }
+
   var first = order.place(groups[0]), last = first
   for group in groups[1..] {
     first = min(first, order.place(group))
@@ -65,31 +142,17 @@ fn span_of(order: Partition, groups: [u32]) -> Interval {
   Interval { first, last }
 }
 
-// The nodes whose groups have come to lie in more than one part. Each has to be handled just once,
-// since its groups then fill whole parts.
-type Pivots { waiting: List<u32>, was_added: List<Bool>, groups_in_half: List<u32> }
-
-fn Pivots.new(size: Size) -> Pivots {
-  Pivots {
-    waiting: [],
-    was_added: List.filled(size, false),
-    groups_in_half: List.filled(size, u32(0)),
-  }
-}
-
-// Adds the nodes that have a group in this half of a part that was just split, and one outside it.
-fn Pivots.add_split_nodes(edit self, groups: Groups, half: [u32]) {
-  for group in half {
-    for rank in groups.members.successors(group) { @groups_in_half[rank] += 1 }
-  }
-
-  for group in half {
-    for rank in groups.members.successors(group) {
-      inside = replace(edit @groups_in_half[rank], 0)
-      if not @was_added[rank] and 0 < inside < groups.of_rank.of(rank).size {
-        @was_added[rank] = true
-        @waiting.push(rank)
-      }
+// The chosen groups of the anchor's part are now on one side of its others, and that's all that has
+// changed.
+spec fn is_move(before: [Int], after: [Int], chosen: [u32], anchor: Int, side: Side) -> Bool {
+  after.size == before.size and 0 <= anchor < before.size and every a in 0..before.size {
+    every b in 0..before.size {
+      (after[a] < after[b])
+        == (before[a] < before[b]
+          or (before[a] == before[anchor]
+            and before[b] == before[anchor]
+            and chosen.has(u32.wrap(a)) == (side is :front)
+            and chosen.has(u32.wrap(b)) == (side is :back)))
     }
   }
 }

@@ -14,7 +14,7 @@ type Spot { place: u32, part: u32 }
 pub type Partition {
   pub readonly items: List<u32>,
   spots: List<Spot>,
-  parts: List<Part>,
+  pub readonly parts: List<Part>,
   parts_with_picks: List<u32> = [],
 }
   claim is_row(@items, @spots), is_cut_into(@spots, @parts)
@@ -36,7 +36,7 @@ pub fn Partition.new(size: Size) -> Partition {
 
 pub fn Partition.place(self, item: Int) -> Int { @spots[item].place }
 
-// A number that the items of one part share. It holds until the next split.
+// The position in `parts` of an item's part. It holds until the next split.
 pub fn Partition.part(self, item: Int) -> Int { @spots[item].part }
 
 // Picks an item, unless it's already picked. All picks up to a split, and that split, have to name
@@ -50,11 +50,11 @@ pub fn Partition.pick(edit self, item: Int, side: Side) {
       and @part_of(other).end == (old self).part_of(other).end
   }
 
-  claim if side is :front {
-    every other in 0..@items.size {
-      @is_at_front(other) == (other == item or (old self).is_at_front(other))
-    }
+  claim every other in 0..@items.size {
+    @is_picked(other, side) == (other == item or (old self).is_picked(other, side))
   }
+
+  claim every other in 0..@items.size { @part(other) == (old self).part(other) }
 
   claim @part_of(item).picked_count <= (old self).part_of(item).picked_count + 1
 
@@ -74,10 +74,16 @@ pub fn Partition.pick(edit self, item: Int, side: Side) {
   @items.swap(spot.place, target)
 }
 
-// Cuts in two each part that has some of its items picked but not all, and passes the smaller half
-// to `on_split`. So no item is passed more than log2(size) times.
-pub fn Partition.split(edit self, side: Side, on_split: fn([u32])) {
-  claim @items == old @items
+// Cuts in two each part that has some of its items picked but not all. The smaller halves are added
+// to the end of `parts`, so no item is in a new part more than log2(size) times.
+pub fn Partition.split(edit self, side: Side) {
+  claim never panics
+  claim terminates
+  claim @items == old @items and @parts.size >= old @parts.size
+  claim every item in 0..@items.size {
+    @part(item) == (old self).part(item) or @part(item) >= old @parts.size
+  }
+
   claim every item in 0..@items.size {
     @part_of(item) == half_at((old self).part_of(item), side, (old self).place(item))
   }
@@ -85,7 +91,11 @@ pub fn Partition.split(edit self, side: Side, on_split: fn([u32])) {
   spec at_first = self
   while @parts_with_picks.pop() is some(number) {
     invariant is_row(@items, @spots), is_cut_into(@spots, @parts)
-    invariant lists_picks(@parts, @parts_with_picks)
+    invariant lists_picks(@parts, @parts_with_picks), @parts.size >= at_first.parts.size
+    invariant every item, spot in @spots {
+      spot.part == at_first.part(item) or spot.part >= at_first.parts.size
+    }
+
     invariant every item, spot in @spots {
       half_at(@parts[spot.part], side, spot.place)
         == half_at(at_first.part_of(item), side, spot.place)
@@ -113,15 +123,30 @@ pub fn Partition.split(edit self, side: Side, on_split: fn([u32])) {
 
     @parts[number] = larger
     @parts.push(smaller)
-    on_split(@items[smaller.start..smaller.end])
   }
 }
 
 pub spec fn Partition.part_of(self, item: Int) -> Part { @parts[@spots[item].part] }
 
-// Whether an item is picked, if the picks were for the front.
-pub spec fn Partition.is_at_front(self, item: Int) -> Bool {
-  @spots[item].place < @part_of(item).start + @part_of(item).picked_count
+// Whether an item is picked, if the picks were for this side.
+pub spec fn Partition.is_picked(self, item: Int, side: Side) -> Bool {
+  part = @part_of(item)
+  if side is :front {
+    @spots[item].place < part.start + part.picked_count
+  } else {
+    @spots[item].place >= part.end - part.picked_count
+  }
+}
+
+pub spec fn Partition.has_no_picks(self) -> Bool {
+  every item in 0..@items.size { @part_of(item).picked_count == 0 }
+}
+
+// Where each item's part starts, which says all that's settled about their order.
+pub spec fn Partition.starts(self) -> [Int] {
+  claim result.size == @items.size and every item, start in result { start == @part_of(item).start }
+
+  range_list(0, @items.size).map(item => @part_of(item).start)
 }
 
 // What a split leaves of a part around one of its places.

@@ -3,9 +3,11 @@ type Item = Int where 0 <= it < 8
 test "it agrees with a list of lists" (steps: List<(List<Item>, Side)>) {
   var partition = Partition.new(8), model: List<List<Int>> = [List.filled_by(8, item => item)]
   for (picked, side) in steps {
-    var smaller_sizes = List<Int>(), expected_sizes = List<Int>(), next = List<List<Int>>()
+    var expected_sizes = List<Int>(), next = List<List<Int>>()
     for item in picked { partition.pick(item, side) }
-    partition.split(side, smaller => smaller_sizes.push(smaller.size))
+    known = partition.parts.size
+    partition.split(side)
+    smaller_sizes = partition.parts[known..].map(part => part.end - part.start)
 
     for part in model {
       inside = part.filter(item => picked.any(each => each == item))

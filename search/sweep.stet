@@ -95,7 +95,7 @@ fn visit(edit order: Partition, links: Graph, node: Int, rank: Int, edit visited
   }
 
   order.pick(node, :front)
-  order.split(:front, _ => {})
+  order.split(:front)
   prove has_settled(order, rank + 1) and order.items[rank] == node
   prove every at in 0..rank { order.items[at] == (old order).items[at] }
 
@@ -115,7 +115,7 @@ fn visit(edit order: Partition, links: Graph, node: Int, rank: Int, edit visited
     }
 
     invariant every other in 0..links.node_count {
-      order.is_at_front(other)
+      order.is_picked(other, :front)
         == (alone.place(other) > rank and links.successors(node)[..done].has(u32(other)))
     }
 
@@ -133,7 +133,7 @@ fn visit(edit order: Partition, links: Graph, node: Int, rank: Int, edit visited
     }
   }
 
-  order.split(:front, _ => {})
+  order.split(:front)
   visited.sort()
   visited.dedup()
 }
