@@ -11,7 +11,8 @@ import ./named_rules {
 }
 import ./names { answer_carries_over, named_answer, numbered_pairs }
 import ./rules {
-  are_in_range, are_linked, has_bare_loop, has_shortest_paths, is_bare_loop, is_right,
+  are_in_range, are_linked, has_bare_loop, has_shortest_paths, is_arrangement, is_bare_loop,
+  is_right, overlap,
 }
 import ./search/line { line_up }
 import ./search/loops { find_loop, groups_rule_out_loop }
@@ -65,6 +66,10 @@ pub fn arrange_named<Node: Key + Copy>(nodes: [Node], pairs: [(Node, Node)]) -> 
 
 fn search(given: Links) -> Answer<Int> {
   claim has_shortest_paths(given.graph.node_count, given.pairs, result)
+  claim if result is :intervals(intervals) {
+    is_arrangement(given.graph.node_count, given.pairs, intervals)
+  }
+
   claim if result is :bare_loop(nodes) {
     is_bare_loop(given.graph.node_count, given.pairs, nodes)
   } else {
@@ -86,6 +91,19 @@ fn search(given: Links) -> Answer<Int> {
   by_rank = line_up(order.earlier) else return :triple(find_triple(given.graph, order))
 
   var intervals = copy by_rank
-  for rank, node in order.nodes { intervals[node] = by_rank[rank] }
+  for rank, node in order.nodes {
+    invariant intervals.size == by_rank.size
+      and every each in 0..rank { intervals[order.nodes[each]] == by_rank[each] }
+
+    intervals[node] = by_rank[rank]
+  }
+
+  prove every node, interval in intervals { interval == by_rank[order.rank_of(node)] }
+  prove every a in 0..intervals.size {
+    every b in 0..intervals.size {
+      a == b or overlap(intervals[a], intervals[b]) == joins(given.graph, a, b)
+    }
+  }
+
   :intervals(intervals)
 }

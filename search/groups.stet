@@ -104,9 +104,23 @@ pub spec fn Groups.are_of(self, earlier: Graph) -> Bool {
         @has(group, rank) == (rank == @top(group) or joins(earlier, @top(group), rank))
       }
     })
-    and every rank in 0..earlier.node_count {
-      any group in 0..@count { holds_row(earlier, @top(group), rank) }
-    }
+    and every rank in 0..earlier.node_count { @hold_row_of(earlier, rank) }
+}
+
+spec fn Groups.hold_row_of(self, earlier: Graph, rank: Int) -> Bool {
+  any group in 0..@count { holds_row(earlier, @top(group), rank) }
+}
+
+// A group that has this rank and all its earlier neighbors.
+pub spec fn Groups.holding(self, earlier: Graph, rank: Int) -> Int {
+  require @are_of(earlier), 0 <= rank < earlier.node_count
+  claim @has(result, rank) and every other in 0..rank {
+    if joins(earlier, rank, other) { @has(result, other) }
+  }
+
+  prove @hold_row_of(earlier, rank)
+
+  range_list(0, @count).find_where(group => holds_row(earlier, @top(group), rank)) else 0
 }
 
 // No later rank is linked to this one and to all its earlier neighbors.

@@ -1,29 +1,40 @@
 // Lines up the groups of mutually linked nodes (the maximal cliques) so that each node's groups are
 // consecutive. The method is that of Habib, McConnell, Paul and Viennot (2000).
 
+part proofs/runs
+
 import graph { Graph }
-import ../rules { Interval }
-import ./groups { Groups }
+import ../rules { Interval, overlap }
+import ./groups { Groups, members_are_linked }
 import ./partition { Partition, Side }
 import ./pivots { Pivots, is_spread }
-import ./shapes { is_swept }
+import ./shapes { is_swept, joins }
 
 // Returns each rank's interval, which runs from the place of its first group to that of its last,
 // or none if the groups can't be lined up. `earlier` has to come from a sweep that found no loop.
 pub fn line_up(earlier: Graph) -> List<Interval>? {
   proved require is_swept(earlier)
+  claim never panics
+  claim terminates
+  claim if result is some(intervals) { is_line(earlier, intervals) }
 
   groups = Groups.new(earlier)
   order = order_of(groups)
 
   var intervals = List<Interval>()
   for rank in 0..earlier.node_count {
+    invariant intervals.size == rank
+      and every each, span in intervals { is_run(groups, order, each, span) }
+
     own = groups.of_rank.of(rank)
+    prove groups.has(groups.holding(earlier, rank), rank)
     span = span_of(order, own)
+    proof sizes_show_run(groups, order, rank, span)
     if span.last - span.first + 1 != own.size { return none }
     intervals.push(span)
   }
 
+  proof runs_make_line(earlier, groups, order, intervals)
   intervals
 }
 
@@ -140,6 +151,15 @@ fn span_of(order: Partition, groups: [u32]) -> Interval {
   }
 
   Interval { first, last }
+}
+
+// Each rank has an interval, and two overlap exactly when they're linked.
+pub spec fn is_line(earlier: Graph, intervals: [Interval]) -> Bool {
+  intervals.size == earlier.node_count and every rank, interval in intervals {
+    interval.first <= interval.last and every other in 0..rank {
+      overlap(intervals[other], interval) == joins(earlier, rank, other)
+    }
+  }
 }
 
 // The chosen groups of the anchor's part are now on one side of its others, and that's all that has

@@ -77,9 +77,12 @@ proof fn tops_make_groups(earlier: Graph, groups: Groups, tops: [Int]) {
     prove extends(earlier, child_holding(earlier, later, top), top)
   }
 
-  prove every rank in 0..earlier.node_count {
-    any group in 0..groups.count { holds_row(earlier, groups.top(group), rank) }
-  } by {
+  prove every rank in 0..earlier.node_count { groups.hold_row_of(earlier, rank) } by {
     prove tops.has(top_holding(earlier, rank))
   }
+}
+
+pub proof fn members_are_linked(earlier: Graph, groups: Groups, group: Int, low: Int, high: Int) {
+  require is_swept(earlier), groups.are_of(earlier), groups.has(group, low), groups.has(group, high)
+  claim if low < high { joins(earlier, high, low) }
 }
