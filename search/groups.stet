@@ -92,6 +92,7 @@ pub spec fn Groups.top(self, group: Int) -> Int {
 
 // Whether these are all the groups, in order.
 pub spec fn Groups.are_of(self, earlier: Graph) -> Bool {
+  opaque
   @of_rank.size == earlier.node_count
     and (every group in 0..@count {
       0 <= @top(group) < earlier.node_count and is_top(earlier, @top(group))
