@@ -1,11 +1,13 @@
 // Lines up the groups of mutually linked nodes (the maximal cliques) so that each node's groups are
 // consecutive. The method is that of Habib, McConnell, Paul and Viennot (2000).
 
-part proofs/runs
+part proofs/order, proofs/runs
 
 import graph { Graph }
 import ../rules { Interval, overlap }
-import ./groups { Groups, members_are_linked }
+import ./ends { crosses, lines_up, reach, skips, stands_apart, with_last_at_end }
+import ./fitting { Layout, Span, all_of, fits, is_link, lays_out, shows_fit }
+import ./groups { Groups, holds_row, is_top, members_are_linked }
 import ./partition { Partition, Side }
 import ./pivots { Pivots, is_spread }
 import ./shapes { is_swept, joins }
@@ -16,10 +18,11 @@ pub fn line_up(earlier: Graph) -> List<Interval>? {
   proved require is_swept(earlier)
   claim never panics
   claim terminates
+  claim (result is not none) == fits(earlier, all_of(earlier))
   claim if result is some(intervals) { is_line(earlier, intervals) }
 
   groups = Groups.new(earlier)
-  order = order_of(groups)
+  order = order_of(groups, proof_only(earlier))
 
   var intervals = List<Interval>()
   for rank in 0..earlier.node_count {
@@ -30,43 +33,83 @@ pub fn line_up(earlier: Graph) -> List<Interval>? {
     prove groups.has(groups.holding(earlier, rank), rank)
     span = span_of(order, own)
     proof sizes_show_run(groups, order, rank, span)
+    proof settled_order_has_runs(groups, order, rank, span)
     if span.last - span.first + 1 != own.size { return none }
     intervals.push(span)
   }
 
   proof runs_make_line(earlier, groups, order, intervals)
+  proof shows_fit(
+    earlier,
+    all_of(earlier),
+    intervals.map(each => Span { first: each.first, last: each.last }),
+  )
   intervals
 }
 
 // Puts the groups in an order that keeps each node's together, if any order does.
-fn order_of(groups: Groups) -> Partition {
+fn order_of(groups: Groups, earlier: ProofOnly<Graph>) -> Partition {
+  proved require is_swept(earlier), groups.are_of(earlier)
   claim never panics
   claim terminates
-  claim result.items.size == groups.count
+  claim result.items.size == groups.count, are_alone(result.starts(), 0)
+  claim if fits(earlier, all_of(earlier)) { can_line_up(groups, result.starts()) }
 
   var order = Partition.new(groups.count), pivots = Pivots.new(groups.of_rank.size)
+  proof fit_gives_order(earlier, groups, order.starts())
   for group in reverse 0..groups.count {
     invariant order.has_no_picks(), pivots.are_of(groups, order.starts())
+    invariant are_alone(order.starts(), group),
+      pivots.waiting.is_empty(),
+      are_waiting_or_handled(groups, order.starts(), pivots)
+    invariant if fits(earlier, all_of(earlier)) { can_line_up(groups, order.starts()) }
 
     // Nothing more is forced. Every later group is alone by now, so the sweep completed this one
     // last of those in its part, and such a group can always go at the part's end.
+    spec before = order.starts()
     move(groups, [u32(group)], group, :back, edit order, edit pivots)
+    proof choice_is_free(earlier, groups, group, before, order.starts())
+    proof moves_keep_handled(groups, before, order.starts())
 
-    // A node with groups in several parts forces its outermost ones to move toward the others.
-    while pivots.next() is some(rank) {
-      invariant order.has_no_picks(), pivots.are_of(groups, order.starts())
-      decreases pivots.work_left()
-
-      own = groups.of_rank.of(rank)
-      span = span_of(order, own)
-      first = order.items[span.first]
-      last = order.items[span.last]
-      move(groups, own, first, :back, edit order, edit pivots)
-      move(groups, own, last, :front, edit order, edit pivots)
-    }
+    make_forced_moves(groups, edit order, edit pivots)
   }
 
   order
+}
+
+// A node with groups in several parts forces its outermost ones to move toward the others.
+fn make_forced_moves(groups: Groups, edit order: Partition, edit pivots: Pivots) {
+  proved require order.has_no_picks(), pivots.are_of(groups, order.starts())
+  proved require are_waiting_or_handled(groups, order.starts(), pivots)
+  claim never panics
+  claim terminates
+  claim order.has_no_picks(), pivots.are_of(groups, order.starts())
+  claim pivots.waiting.is_empty(), are_waiting_or_handled(groups, order.starts(), pivots)
+  claim refines((old order).starts(), order.starts())
+  claim if can_line_up(groups, (old order).starts()) { can_line_up(groups, order.starts()) }
+
+  while pivots.next() is some(rank) {
+    invariant order.has_no_picks(), pivots.are_of(groups, order.starts())
+    invariant are_waiting_or_handled(groups, order.starts(), pivots),
+      refines((old order).starts(), order.starts())
+    invariant if can_line_up(groups, (old order).starts()) { can_line_up(groups, order.starts()) }
+    decreases pivots.work_left()
+
+    own = groups.of_rank.of(rank)
+    span = span_of(order, own)
+    first = order.items[span.first]
+    last = order.items[span.last]
+    spec before = order.starts()
+    prove every group, start in before {
+      if groups.has(group, rank) { before[first] <= start <= before[last] }
+    }
+
+    move(groups, own, first, :back, edit order, edit pivots)
+    spec between = order.starts()
+    move(groups, own, last, :front, edit order, edit pivots)
+    proof two_moves_handle(groups, rank, first, last, before, between, order.starts())
+    proof moves_keep_handled(groups, before, order.starts())
+  }
 }
 
 // Cuts the part that `anchor` is in, so that its chosen groups are on one side of the rest.
