@@ -36,9 +36,13 @@ pub fn arrange(node_count: Size, pairs: [(Int, Int)]) -> Answer<Int> fails Input
   }
 
   claim if fails InputError(error) { is_right_error(node_count, pairs, error) }
+  claim never panics
+  claim terminates
 
   given = Links.new(node_count, pairs)
   answer = search(given)
+
+  // This is proved to pass. It still guards a build that skipped the proofs.
   if not check_answer(given, answer) { panic("the search found an answer that isn't right") }
   answer
 }
@@ -55,6 +59,8 @@ pub fn arrange_named<Node: Key + Copy>(nodes: [Node], pairs: [(Node, Node)]) -> 
   }
 
   claim if fails InputError(error) { is_right_error_by_name(nodes, pairs, error) }
+  claim never panics
+  claim terminates
 
   numbered = numbered_pairs(nodes, pairs)
   answer = arrange(nodes.size, numbered)
@@ -65,16 +71,11 @@ pub fn arrange_named<Node: Key + Copy>(nodes: [Node], pairs: [(Node, Node)]) -> 
 }
 
 fn search(given: Links) -> Answer<Int> {
+  claim never panics
+  claim terminates
+  claim is_right(given.graph.node_count, given.pairs, result)
   claim has_shortest_paths(given.graph.node_count, given.pairs, result)
-  claim if result is :intervals(intervals) {
-    is_arrangement(given.graph.node_count, given.pairs, intervals)
-  }
-
-  claim if result is :bare_loop(nodes) {
-    is_bare_loop(given.graph.node_count, given.pairs, nodes)
-  } else {
-    not has_bare_loop(given.graph.node_count, given.pairs)
-  }
+  claim result is :bare_loop(_) or not has_bare_loop(given.graph.node_count, given.pairs)
 
   prove every a in 0..given.graph.node_count {
     every b in 0..given.graph.node_count {

@@ -28,6 +28,8 @@ pub fn path_around(links: Graph, from: Int, to: Int, avoided: Int) -> List<Int>?
     }
   }
 
+  claim result is not none or not is_reachable(links, from, to, avoided)
+
   var is_open = List.filled(links.node_count, true)
   is_open[avoided] = false
   for neighbor in links.successors(avoided) { is_open[neighbor] = false }
@@ -43,7 +45,12 @@ pub fn path_around(links: Graph, from: Int, to: Int, avoided: Int) -> List<Int>?
     none_is_shorter(links, is_open, reach.steps, to, other, other.size - 1)
   }
 
-  if reach.steps[to] == unreached { return none }
+  if reach.steps[to] == unreached {
+    spec is_reached: List<Bool> = reach.steps.map(count => count != unreached)
+    prove cuts_off(links, is_reached, from, to, avoided)
+    return none
+  }
+
   var path = List.filled(Int(reach.steps[to]) + 1, to)
   for at in reverse 1..path.size {
     invariant path.size == reach.steps[to] + 1 and path[path.size - 1] == to
@@ -144,6 +151,24 @@ pub spec fn is_shortest_around(links: Graph, path: [Int], avoided: Int) -> Bool 
   path.size > 0 and 0 <= avoided < links.node_count and every other: List<Int> {
     if goes_around(links, other, path[0], path[path.size - 1], avoided) { path.size <= other.size }
   }
+}
+
+// There's no set of nodes that has `from` but not `to`, and can't be left except near `avoided`.
+pub spec fn is_reachable(links: Graph, from: Int, to: Int, avoided: Int) -> Bool {
+  every set: List<Bool> { not cuts_off(links, set, from, to, avoided) }
+}
+
+pub spec fn cuts_off(links: Graph, set: [Bool], from: Int, to: Int, avoided: Int) -> Bool {
+  set.size == links.node_count
+    and 0 <= from < set.size
+    and 0 <= to < set.size
+    and set[from]
+    and not set[to]
+    and every a in 0..set.size {
+      every b in 0..set.size {
+        if set[a] and joins(links, a, b) and is_away(links, b, avoided) { set[b] }
+      }
+    }
 }
 
 pub spec fn has_no_shortcut(links: Graph, path: [Int]) -> Bool {
