@@ -1,5 +1,7 @@
 // Checks each kind of answer against the caller's pairs, without trusting the search that found it.
 
+must not panic
+
 import ./links { Links }
 import ./rules {
   Answer, Interval, Triple, are_linked, avoids, is_arrangement, is_bare_loop, is_path, is_right,

@@ -10,15 +10,8 @@ import ./named_rules {
   is_right_error_by_name,
 }
 import ./names { answer_carries_over, named_answer, numbered_pairs }
-import ./rules {
-  are_in_range, are_linked, has_bare_loop, has_shortest_paths, is_arrangement, is_bare_loop,
-  is_right, overlap,
-}
-import ./search/line { line_up }
-import ./search/loops { find_loop, groups_rule_out_loop }
-import ./search/shapes { joins }
-import ./search/sweep { Sweep }
-import ./search/triples { find_triple }
+import ./rules { are_in_range, has_bare_loop, has_shortest_paths, is_right }
+import ./search/answers { search }
 
 pub type Answer<Node> = rules.Answer<Node>
 pub type Interval = rules.Interval
@@ -68,43 +61,4 @@ pub fn arrange_named<Node: Key + Copy>(nodes: [Node], pairs: [(Node, Node)]) -> 
   named = named_answer(nodes, answer)
   proof answer_carries_over(nodes, pairs, numbered, by_number, named)
   named
-}
-
-fn search(given: Links) -> Answer<Int> {
-  claim never panics
-  claim terminates
-  claim is_right(given.graph.node_count, given.pairs, result)
-  claim has_shortest_paths(given.graph.node_count, given.pairs, result)
-  claim result is :bare_loop(_) or not has_bare_loop(given.graph.node_count, given.pairs)
-
-  prove every a in 0..given.graph.node_count {
-    every b in 0..given.graph.node_count {
-      joins(given.graph, a, b) == are_linked(given.pairs, a, b)
-    }
-  }
-
-  order = Sweep.new(given.graph)
-  if find_loop(given.graph, order) is some(nodes) { return :bare_loop(nodes) }
-  prove every nodes: List<Int> { not is_bare_loop(given.graph.node_count, given.pairs, nodes) } by {
-    groups_rule_out_loop(given.graph, order, nodes)
-  }
-
-  by_rank = line_up(order.earlier) else return :triple(find_triple(given.graph, order))
-
-  var intervals = copy by_rank
-  for rank, node in order.nodes {
-    invariant intervals.size == by_rank.size
-      and every each in 0..rank { intervals[order.nodes[each]] == by_rank[each] }
-
-    intervals[node] = by_rank[rank]
-  }
-
-  prove every node, interval in intervals { interval == by_rank[order.rank_of(node)] }
-  prove every a in 0..intervals.size {
-    every b in 0..intervals.size {
-      a == b or overlap(intervals[a], intervals[b]) == joins(given.graph, a, b)
-    }
-  }
-
-  :intervals(intervals)
 }

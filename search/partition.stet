@@ -34,10 +34,18 @@ pub fn Partition.new(size: Size) -> Partition {
   }
 }
 
-pub fn Partition.place(self, item: Int) -> Int { @spots[item].place }
+pub fn Partition.place(self, item: Int) -> Int {
+  require 0 <= item < @items.size
+
+  @spots[item].place
+}
 
 // The position in `parts` of an item's part. It holds until the next split.
-pub fn Partition.part(self, item: Int) -> Int { @spots[item].part }
+pub fn Partition.part(self, item: Int) -> Int {
+  require 0 <= item < @items.size
+
+  @spots[item].part
+}
 
 // Picks an item, unless it's already picked. All picks up to a split, and that split, have to name
 // the same side.

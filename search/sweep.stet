@@ -139,7 +139,11 @@ fn visit(edit order: Partition, links: Graph, node: Int, rank: Int, edit visited
 }
 
 // The latest of a rank's earlier neighbors.
-pub fn parent(earlier: Graph, rank: Int) -> Int? { Int(try earlier.successors(rank).last()) }
+pub fn parent(earlier: Graph, rank: Int) -> Int? {
+  require 0 <= rank < earlier.node_count
+
+  Int(try earlier.successors(rank).last())
+}
 
 pub spec fn Sweep.is_of(self, links: Graph) -> Bool {
   is_undirected(links)
