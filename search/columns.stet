@@ -17,6 +17,8 @@ pub fn Columns.new(rows: Graph, size: Size) -> Columns {
   claim result.size == size and result.are_of(rows)
 
   var next = column_sizes(rows, size), starts: List<Int> = [0], nodes = List<u32>()
+  starts.reserve(size)
+  nodes.reserve(rows.targets.size)
   for target in 0..size {
     invariant starts.size == target + 1 and starts[target] == nodes.size and next.size == size
     invariant every j in 0..=target {
@@ -92,7 +94,7 @@ pub fn Columns.new(rows: Graph, size: Size) -> Columns {
 
 // The nodes that lead to a target, in rising order.
 pub fn Columns.of(self, target: Int) -> [u32] {
-  require 0 <= target < @size
+  proved require 0 <= target < @size
   claim never panics
 
   @nodes[@starts[target]..@starts[target + 1]]

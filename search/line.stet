@@ -113,7 +113,7 @@ fn make_forced_moves(groups: Groups, edit order: Partition, edit pivots: Pivots)
 }
 
 // Cuts the part that `anchor` is in, so that its chosen groups are on one side of the rest.
-fn move(
+inline fn move(
   groups: Groups,
   chosen: [u32],
   anchor: Int,
@@ -130,6 +130,7 @@ fn move(
 
   spec before = order
   part = order.part(anchor)
+  if order.parts[part].end - order.parts[part].start == 1 { return }
   for done, group in chosen {
     invariant order.items.size == groups.count
     invariant every each in 0..groups.count {

@@ -22,7 +22,7 @@ pub type Partition {
 
 // Puts the items `0..size` in one part.
 pub fn Partition.new(size: Size) -> Partition {
-  require size <= max_size
+  proved require size <= max_size
   claim never panics
   claim result.items.size == size
   claim every item in 0..size { result.part_of(item) == Part { start: 0, end: size } }
@@ -35,14 +35,14 @@ pub fn Partition.new(size: Size) -> Partition {
 }
 
 pub fn Partition.place(self, item: Int) -> Int {
-  require 0 <= item < @items.size
+  proved require 0 <= item < @items.size
 
   @spots[item].place
 }
 
 // The position in `parts` of an item's part. It holds until the next split.
 pub fn Partition.part(self, item: Int) -> Int {
-  require 0 <= item < @items.size
+  proved require 0 <= item < @items.size
 
   @spots[item].part
 }
@@ -50,7 +50,7 @@ pub fn Partition.part(self, item: Int) -> Int {
 // Picks an item, unless it's already picked. All picks up to a split, and that split, have to name
 // the same side.
 pub fn Partition.pick(edit self, item: Int, side: Side) {
-  require 0 <= item < @items.size
+  proved require 0 <= item < @items.size
   claim never panics
   claim @items.size == old @items.size
   claim every other in 0..@items.size {

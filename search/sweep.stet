@@ -140,7 +140,7 @@ fn visit(edit order: Partition, links: Graph, node: Int, rank: Int, edit visited
 
 // The latest of a rank's earlier neighbors.
 pub fn parent(earlier: Graph, rank: Int) -> Int? {
-  require 0 <= rank < earlier.node_count
+  proved require 0 <= rank < earlier.node_count
 
   Int(try earlier.successors(rank).last())
 }
