@@ -1,16 +1,17 @@
 // This file is only here for its proofs, which show that a refusal is a real one. The definitions
 // in rules.stet say what evidence looks like, and these say that it rules out every arrangement.
 
-part proofs/named
+part proofs/kinds, proofs/named
 
 import ./named_rules {
-  are_distinct, are_known, is_arrangement_by_name, is_bare_loop_by_name, is_triple_by_name,
+  are_distinct, are_known, has_bare_loop_by_name, is_right_by_name, is_arrangement_by_name,
+  is_bare_loop_by_name, is_triple_by_name,
 }
 import ./names { is_numbering, links_match, position }
 import ./overlaps { arrange, arrange_named }
 import ./rules {
-  Answer, Interval, Triple, are_linked, avoids, is_arrangement, is_bare_loop, is_path, is_triple,
-  overlap,
+  Answer, Interval, Triple, are_linked, avoids, has_bare_loop, is_right, is_arrangement,
+  is_bare_loop, is_path, is_triple, overlap,
 }
 
 // Pairs that came from real intervals are never refused, whatever those intervals were.
