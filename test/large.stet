@@ -16,15 +16,30 @@ fn run(title: Str, expected: Kind, node_count: Size, tidy: [(Int, Int)]) {
   rng.shuffle(edit pairs)
 
   start = Clock.monotonic()
-  found: Kind = match overlaps.arrange(node_count, pairs) {
+  found = kind_of(overlaps.arrange(node_count, pairs))
+  took = Clock.monotonic() - start
+  Console.print("{title}: {node_count} nodes, {pairs.size} pairs, {found} in {took.ms()} ms")
+  if found != expected { fail WrongKind { expected, found } }
+}
+
+fn run_named(title: Str, expected: Kind, node_count: Size, numbered: [(Int, Int)]) {
+  var rng = random.new(1), names = List.filled_by(node_count, node => "fragment {node}")
+  pairs = numbered.map(((a, b)) => (names[a], names[b]))
+  rng.shuffle(edit names)
+
+  start = Clock.monotonic()
+  found = kind_of(overlaps.arrange_named(names, pairs))
+  took = Clock.monotonic() - start
+  Console.print("{title}: {node_count} names, {pairs.size} pairs, {found} in {took.ms()} ms")
+  if found != expected { fail WrongKind { expected, found } }
+}
+
+fn kind_of<Node>(answer: overlaps.Answer<Node>) -> Kind {
+  match answer {
     :intervals(_) => :intervals
     :bare_loop(_) => :bare_loop
     :triple(_) => :triple
   }
-
-  took = Clock.monotonic() - start
-  Console.print("{title}: {node_count} nodes, {pairs.size} pairs, {found} in {took.ms()} ms")
-  if found != expected { fail WrongKind { expected, found } }
 }
 
 // Each node overlaps the next few, so with enough of them all are linked.
@@ -67,4 +82,6 @@ fn main() {
 
   spur = [(size / 2, size), (size, size + 1)]
   run("band with a spur", :triple, size + 2, band(size, 10) + spur)
+  run_named("named chain", :intervals, size, chain)
+  run_named("named ring", :bare_loop, size, chain + [(size - 1, 0)])
 }
