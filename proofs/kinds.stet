@@ -17,7 +17,6 @@ pub fn renumbered_kinds_agree(
   answer = arrange(numbers.size, pairs)
   other = arrange(numbers.size, other_pairs)
   proof renumbering_keeps_kind(numbers, back, pairs, other_pairs, answer, other)
-  prove is_renumbering(back, other_pairs, pairs)
   proof renumbering_keeps_kind(back, numbers, other_pairs, pairs, other, answer)
   are_same_kind(answer, other)
 }
@@ -104,7 +103,6 @@ proof fn renumbering_keeps_kind(
 
   if answer is :intervals(intervals) {
     moved = back.map(node => intervals[node])
-    prove is_arrangement(numbers.size, other_pairs, moved)
     if other is :bare_loop(nodes) { loop_rules_out(numbers.size, other_pairs, nodes, moved) }
     if other is :triple(triple) { triple_rules_out(numbers.size, other_pairs, triple, moved) }
   }
@@ -131,12 +129,9 @@ proof fn reordering_keeps_kind<Node: Equal>(
 
   if answer is :intervals(intervals) {
     moved = other_nodes.map(name => intervals[position(nodes, name)])
-    prove is_arrangement_by_name(other_nodes, other_pairs, moved)
     if other is :bare_loop(names) { named_loop_rules_out(other_nodes, other_pairs, names, moved) }
     if other is :triple(triple) {
       named_triple_rules_out(other_nodes, other_pairs, triple, moved)
     }
   }
-
-  if answer is :bare_loop(names) { prove is_bare_loop_by_name(other_nodes, other_pairs, names) }
 }

@@ -58,7 +58,6 @@ proof fn named_loop_rules_out<Node: Equal>(
   claim not is_arrangement_by_name(nodes, pairs, intervals)
 
   numbered = by_position(nodes, pairs)
-  links_match(nodes, pairs, numbered)
   loop_rules_out(nodes.size, numbered, names.map(name => position(nodes, name)), intervals)
 }
 

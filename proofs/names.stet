@@ -38,8 +38,6 @@ proof fn loop_carries_over<Node: Equal>(
     is_numbering(nodes, pairs, numbered),
     are_named(nodes, numbers, names)
   claim is_bare_loop(nodes.size, numbered, numbers) == is_bare_loop_by_name(nodes, pairs, names)
-
-  links_match(nodes, pairs, numbered)
 }
 
 proof fn path_carries_over<Node: Equal>(
@@ -91,9 +89,7 @@ pub proof fn answer_carries_over<Node: Equal>(
   claim is_right_by_name(nodes, pairs, named), has_shortest_paths_by_name(nodes, pairs, named)
   claim if has_bare_loop_by_name(nodes, pairs) { has_bare_loop(nodes.size, numbered) }
 
-  if answer is :intervals(_) { links_match(nodes, pairs, numbered) }
   if answer is :bare_loop(numbers) and named is :bare_loop(names) {
-    loop_carries_over(nodes, pairs, numbered, numbers, names)
     last = numbers.size - 1
     path_carries_over(nodes, pairs, numbered, numbers[..last], names[..last], numbers[last])
   }

@@ -116,7 +116,6 @@ proof fn none_is_within(earlier: Graph, groups: Groups, group: Int, later: Int) 
   claim not is_within(groups, group, later)
 
   prove not holds_row(earlier, groups.top(later), groups.top(group))
-  prove groups.has(group, groups.top(group))
 }
 
 // The lowest rank that's in one of the set's groups but not in `last`, along with such a group.
@@ -220,13 +219,6 @@ proof fn ties_last(earlier: Graph, first: Int, middle: Int, last: Int, count: In
   if count == 0 { return }
   rank = count - 1
   ties_last(earlier, first, middle, last, rank)
-  if joins(earlier, middle, rank) and not joins(earlier, first, rank) {
-    prove lead_below(earlier, rank, first, middle) < rank
-  }
-
-  if joins(earlier, last, rank) and not joins(earlier, middle, rank) {
-    prove lead_below(earlier, rank, middle, last) < rank
-  }
 }
 
 // `tail` has `last` and all that lies beyond it. Its groups agree on the ranks below `entry`, and
@@ -269,16 +261,6 @@ proof fn tail_stands_apart(
     stands_apart(groups, set),
     is_tail(groups, set, keys, last, tail, entry)
   claim lines_up(groups, tail, keys), stands_apart(groups, tail)
-
-  prove every rank in 0..groups.of_rank.size {
-    every b in 0..set.size { not skips(groups, tail, keys, rank, b) }
-  } by {
-    prove not skips(groups, set, keys, rank, b)
-  }
-
-  prove every rank in 0..groups.of_rank.size {
-    if rank >= entry and crosses(groups, tail, rank) { crosses(groups, set, rank) }
-  }
 }
 
 spec fn with_tail_at_end(

@@ -33,10 +33,6 @@ pub spec fn fits(graph: Graph, set: [Bool]) -> Bool {
 pub proof fn shows_fit(graph: Graph, set: [Bool], spans: [Span]) {
   require lays_out(graph, set, spans)
   claim fits(graph, set)
-
-  layout = Layout { spans }
-  prove lays_out(graph, set, layout.spans)
-  unfold fits(graph, set)
 }
 
 pub spec fn all_of(graph: Graph) -> [Bool] {
@@ -73,7 +69,6 @@ pub proof fn fits_if_host_does(
   require embeds(graph, set, image, host, host_set)
   claim if fits(host, host_set) { fits(graph, set) }
 
-  unfold fits(host, host_set)
   prove every layout: Layout {
     if lays_out(host, host_set, layout.spans) { fits(graph, set) }
   } by {
@@ -95,12 +90,8 @@ pub proof fn copies_fit_alike(
 
   claim fits(graph, set) == fits(host, host_set)
 
-  fits_if_host_does(graph, set, image, host, host_set)
   source = range_list(0, host_set.size)
     .map(node => range_list(0, set.size).find_where(a => set[a] and image[a] == node) else 0)
-  prove every node, flag in host_set {
-    not flag or (0 <= source[node] < set.size and set[source[node]] and image[source[node]] == node)
-  }
 
   fits_if_host_does(host, host_set, source, graph, set)
 }
@@ -109,6 +100,4 @@ pub proof fn fewer_fit(graph: Graph, fewer: [Bool], more: [Bool]) {
   require fewer.size == graph.node_count, more.size == fewer.size
   require every node, flag in fewer { not flag or more[node] }
   claim if fits(graph, more) { fits(graph, fewer) }
-
-  fits_if_host_does(graph, fewer, range_list(0, fewer.size), graph, more)
 }

@@ -69,11 +69,6 @@ fn find_tops(earlier: Graph) -> List<Bool> {
 
   var completes_group = List.filled(earlier.node_count, true)
   for rank in 0..earlier.node_count {
-    invariant completes_group.size == earlier.node_count
-    invariant every top, flag in completes_group {
-      flag == every other in 0..rank { not extends(earlier, other, top) }
-    }
-
     latest = parent(earlier, rank) else continue
     if earlier.successors(rank).size > earlier.successors(latest).size {
       completes_group[latest] = false

@@ -58,10 +58,11 @@ fn order_of(groups: Groups, earlier: ProofOnly<Graph>) -> Partition {
   var order = Partition.new(groups.count), pivots = Pivots.new(groups.of_rank.size)
   proof fit_gives_order(earlier, groups, order.starts())
   for group in reverse 0..groups.count {
-    invariant order.has_no_picks(), pivots.are_of(groups, order.starts())
     invariant are_alone(order.starts(), group),
       pivots.waiting.is_empty(),
       are_waiting_or_handled(groups, order.starts(), pivots)
+
+    // No move has ruled out the last order that would do.
     invariant if fits(earlier, all_of(earlier)) { can_line_up(groups, order.starts()) }
 
     // Nothing more is forced. Every later group is alone by now, so the sweep completed this one

@@ -21,14 +21,8 @@ pub fn find_loop(links: Graph, sweep: Sweep) -> List<Int>? {
   }
 
   for rank, node in sweep.nodes {
-    invariant rows_are_groups(sweep.earlier, rank)
-
     latest = parent(sweep.earlier, rank) else continue
-    for done, other in sweep.earlier.successors(rank) {
-      invariant every each in sweep.earlier.successors(rank)[..done] {
-        each == latest or joins(sweep.earlier, latest, each)
-      }
-
+    for other in sweep.earlier.successors(rank) {
       if other == latest or has_sorted(sweep.earlier.successors(latest), other) { continue }
 
       prove other < latest < rank
@@ -36,10 +30,10 @@ pub fn find_loop(links: Graph, sweep: Sweep) -> List<Int>? {
       prove not joins(links, sweep.nodes[latest], sweep.nodes[other])
       proof has_path_around(links, sweep.nodes, other, latest, rank)
       var nodes = path_around(links, sweep.nodes[other], sweep.nodes[latest], node) else never
-      spec path = nodes
-      proof closes_loop(links, path, sweep.nodes[other], sweep.nodes[latest], node)
+
+      // The path has no shortcut, and only its ends are linked to the node.
+      proof closes_loop(links, nodes, sweep.nodes[other], sweep.nodes[latest], node)
       nodes.push(node)
-      prove nodes[..nodes.size - 1] == path
       return nodes
     }
   }

@@ -100,9 +100,6 @@ pub fn Partition.split(edit self, side: Side) {
   while @parts_with_picks.pop() is some(number) {
     invariant is_row(@items, @spots), is_cut_into(@spots, @parts)
     invariant lists_picks(@parts, @parts_with_picks), @parts.size >= at_first.parts.size
-    invariant every item, spot in @spots {
-      spot.part == at_first.part(item) or spot.part >= at_first.parts.size
-    }
 
     invariant every item, spot in @spots {
       half_at(@parts[spot.part], side, spot.place)

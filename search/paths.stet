@@ -81,9 +81,8 @@ fn Reach.new(links: Graph, is_open: [Bool], from: Int, to: Int) -> Reach {
   var newest: List<u32> = [u32(from)], next = List<u32>(), depth = 0
   steps[from] = 0
   while steps[to] == unreached and not newest.is_empty() {
-    invariant leads_home(links, is_open, steps, came_from, from),
-      has_spread(links, is_open, steps, depth)
-    invariant lists_farthest(steps, newest, depth), steps[to] >= depth
+    // Every node within `depth` steps has been reached, and `newest` lists the farthest of them.
+    invariant has_spread(links, is_open, steps, depth), lists_farthest(steps, newest, depth)
     invariant 0 <= depth
       and depth + min(newest.size, 1) + steps.count(count => count == unreached) <= links.node_count
     decreases links.node_count - depth
@@ -94,7 +93,6 @@ fn Reach.new(links: Graph, is_open: [Bool], from: Int, to: Int) -> Reach {
         has_spread(links, is_open, steps, depth)
       invariant lists_farthest(steps, next, depth + 1), steps[to] > depth
       invariant every other, count in steps { (count == depth) == newest.has(u32(other)) }
-      invariant depth + 1 + next.size + steps.count(count => count == unreached) <= links.node_count
       invariant every i in 0..done {
         every other in links.successors(newest[i]) {
           not is_open[other] or steps[other] != unreached
@@ -104,8 +102,6 @@ fn Reach.new(links: Graph, is_open: [Bool], from: Int, to: Int) -> Reach {
       for seen, neighbor in links.successors(node) {
         invariant leads_home(links, is_open, steps, came_from, from),
           has_spread(links, is_open, steps, depth)
-        invariant lists_farthest(steps, next, depth + 1), steps[to] > depth
-        invariant every other, count in steps { (count == depth) == newest.has(u32(other)) }
         invariant depth + 1 + next.size + steps.count(count => count == unreached)
           <= links.node_count
         invariant every i in 0..done {

@@ -51,7 +51,6 @@ pub fn piece_of(earlier: Graph, count: Int, ancestors: [Int]) -> Graph {
   var piece = Graph.new()
   for rank in 0..count {
     invariant is_finished(piece), piece.node_count == rank
-    invariant every each in 0..rank { piece.successors(each) == earlier.successors(each) }
 
     add_row(edit piece, earlier.successors(rank))
   }

@@ -34,27 +34,11 @@ pub fn Pivots.add_split_nodes(edit self, groups: Groups, half: [u32]) {
   }
 
   count_groups(groups, half, edit @groups_in_half)
-  spec size = groups.of_rank.size
   for done, group in half {
-    invariant @was_added.size == size and @groups_in_half.size == size
-    invariant every each in @waiting { each < size and @was_added[each] }
     invariant @waiting.size + @was_added.count(flag => not flag) == (old self).work_left()
-    invariant every each, flag in @was_added {
-      @waiting.has(u32(each)) == ((old @waiting).has(u32(each)) or flag != (old @was_added)[each])
-    }
-
-    invariant every each, count in @groups_in_half {
-      if count_in(groups, half[..done], each) > 0 {
-        count == 0 and @was_added[each] == ((old @was_added)[each] or straddles(groups, half, each))
-      } else {
-        count == count_in(groups, half, each) and @was_added[each] == (old @was_added)[each]
-      }
-    }
 
     members = groups.members.successors(group)
     for seen, rank in members {
-      invariant @was_added.size == size and @groups_in_half.size == size
-      invariant every each in @waiting { each < size and @was_added[each] }
       invariant @waiting.size + @was_added.count(flag => not flag) == (old self).work_left()
       invariant every each, flag in @was_added {
         @waiting.has(u32(each)) == ((old @waiting).has(u32(each)) or flag != (old @was_added)[each])
@@ -86,8 +70,6 @@ fn count_groups(groups: Groups, half: [u32], edit counts: [u32]) {
   claim every rank, count in counts { count == count_in(groups, half, rank) }
 
   for done, group in half {
-    invariant every each, count in counts { count == count_in(groups, half[..done], each) }
-
     members = groups.members.successors(group)
     for seen, rank in members {
       invariant every each, count in counts {

@@ -30,7 +30,6 @@ pub fn Sweep.new(links: Graph, start: Int = 0) -> Sweep {
 
   var order = Partition.new(links.node_count), earlier = Graph.new(), visited = List<u32>()
   for rank in 0..links.node_count {
-    invariant order.items.size == links.node_count
     invariant has_settled(order, rank), rank == 0 or order.items[0] == start
     invariant if rank == 0 {
       every node in 0..links.node_count { order.part_of(node).start == 0 }
@@ -57,12 +56,6 @@ pub fn Sweep.new(links: Graph, start: Int = 0) -> Sweep {
     visit(edit order, links, node, rank, edit visited)
     prove every at in 0..=rank { order.items[..at] == before.items[..at] }
     prove every b in 0..links.node_count { (order.place(b) >= rank) == (before.place(b) >= rank) }
-    prove every a in 0..links.node_count {
-      every b in 0..links.node_count {
-        lead(links, order.items[..rank + 1], a, b)
-          == break_tie(lead(links, before.items[..rank], a, b), links, node, a, b)
-      }
-    }
 
     add_row(edit earlier, visited)
   }
@@ -108,7 +101,6 @@ fn visit(edit order: Partition, links: Graph, node: Int, rank: Int, edit visited
   spec alone = order
   visited.clear()
   for done, neighbor in links.successors(node) {
-    invariant order.items.size == links.node_count
     invariant every other in 0..links.node_count {
       order.part_of(other).start == alone.part_of(other).start
         and order.part_of(other).end == alone.part_of(other).end

@@ -49,10 +49,6 @@ pub proof fn twins_fit(graph: Graph, set: [Bool], a: Int, b: Int) {
   claim if is_link(graph, a, b) { fits(graph, set) }
 
   if not is_link(graph, a, b) { return }
-  unfold fits(graph, without(set, a))
-  prove every node, flag in set {
-    if flag and node != a and node != b { is_link(graph, a, node) == is_link(graph, b, node) }
-  }
 
   prove every layout: Layout {
     if lays_out(graph, without(set, a), layout.spans) { fits(graph, set) }
@@ -200,17 +196,6 @@ proof fn block_has_one_side(
   if point == block.first { return }
   before = point - 1
   block_has_one_side(graph, set, tip, spans, block, sides, before)
-  prove is_bridged(graph, set, tip, spans, before)
-  bridge = range_list(0, spans.size).find_where(
-    node => is_far(graph, set, tip, node) and spans[node].first <= before < spans[node].last
-  ) else 0
-  prove is_inside(graph, set, tip, spans, block, bridge)
-    and spans[bridge].first <= before < spans[bridge].last
-  prove every node, span in spans {
-    if is_inside(graph, set, tip, spans, block, node) and span.first <= point {
-      sides[node] == sides[bridge]
-    }
-  }
 }
 
 // The block's nodes that begin by this point are all on the same side.
@@ -264,10 +249,6 @@ proof fn turn_inner(
   if every node, flag in is_after { flag or not is_inside(graph, set, tip, outer, block, node) } {
     turn_outer(graph, set, tip, outer, block, inner)
   } else {
-    prove every node, span in inner {
-      if is_inside(graph, set, tip, outer, block, node) { span.last < inner[tip].first }
-    }
-
     turn_outer(graph, set, tip, outer, block, inner.map(span => mirror(span)))
   }
 }
@@ -351,11 +332,6 @@ proof fn turn_outer(
         }
       }
     }
-  } by {
-    prove outer[b].last < outer[a].first
-      and outer[c].last < outer[d].first
-      and meet(outer[a], outer[c])
-    prove is_link(graph, c, b) and is_link(graph, a, d)
   }
 
   turned = outer.map(span => mirror(span))
@@ -378,12 +354,6 @@ proof fn join(graph: Graph, set: [Bool], tip: Int, outer: [Span], block: Span, i
     every b in 0..set.size {
       if set[a] and set[b] and a != b { meet(spans[a], spans[b]) == is_link(graph, a, b) }
     }
-  } by {
-    prove a == tip or b == tip or meet(outer[a], outer[b]) == is_link(graph, a, b)
-    cases is_near(graph, set, tip, a),
-      is_near(graph, set, tip, b),
-      is_inside(graph, set, tip, outer, block, a),
-      is_inside(graph, set, tip, outer, block, b)
   }
 
   shows_fit(graph, set, spans)

@@ -37,20 +37,11 @@ pub fn find_triple(links: Graph, sweep: Sweep) -> Triple<Int> {
   claim is_bypass(links, result.b_to_c, result.b, result.c, result.a)
   claim is_bypass(links, result.c_to_a, result.c, result.a, result.b)
 
-  proof fewer_fit(
-    sweep.earlier,
-    all_of(sweep.earlier),
-    piece_set(sweep.earlier, links.node_count, []),
-  )
   a_rank = first_misfit(sweep.earlier, links.node_count)
   a: Int = sweep.nodes[a_rank]
 
   var is_kept = List.filled(links.node_count, false)
-  for rank, node in sweep.nodes[..a_rank + 1] {
-    invariant flags_first(sweep.nodes, rank, is_kept)
-
-    is_kept[node] = true
-  }
+  for node in sweep.nodes[..a_rank + 1] { is_kept[node] = true }
 
   kept = links_among(links, is_kept)
   from_a = Sweep.new(kept, a)
@@ -58,11 +49,6 @@ pub fn find_triple(links: Graph, sweep: Sweep) -> Triple<Int> {
   proof {
     still_has_no_loop(links, sweep, is_kept, kept, from_a)
     begins_with_tip(links, sweep, a_rank, is_kept, kept, from_a)
-    fewer_fit(
-      from_a.earlier,
-      piece_set(from_a.earlier, count, []),
-      piece_set(from_a.earlier, a_rank + 1, []),
-    )
   }
 
   b_rank = first_misfit(from_a.earlier, a_rank + 1)

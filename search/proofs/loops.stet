@@ -79,7 +79,6 @@ pub proof fn groups_rule_out_loop(links: Graph, sweep: Sweep, nodes: [Int]) {
   prove joins(sweep.earlier, ranks[at], ranks[before])
     and joins(sweep.earlier, ranks[at], ranks[after])
   prove joins(sweep.earlier, max(ranks[before], ranks[after]), min(ranks[before], ranks[after]))
-  prove joins(links, nodes[before], nodes[after]) and joins(links, nodes[after], nodes[before])
 }
 
 spec fn highest(ranks: [Int]) -> Int {

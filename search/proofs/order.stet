@@ -25,10 +25,6 @@ spec fn can_line_up(groups: Groups, starts: [Int]) -> Bool {
 proof fn shows_line_up(groups: Groups, starts: [Int], values: [Int]) {
   require suits(groups, starts, values)
   claim can_line_up(groups, starts)
-
-  keys = Keys { values }
-  prove suits(groups, starts, keys.values)
-  unfold can_line_up(groups, starts)
 }
 
 proof fn has_between(groups: Groups, keys: [Int], rank: Int, a: Int, b: Int, c: Int) {
@@ -37,7 +33,6 @@ proof fn has_between(groups: Groups, keys: [Int], rank: Int, a: Int, b: Int, c: 
   claim if keys[a] <= keys[b] <= keys[c] { groups.has(b, rank) }
 
   unfold lines_up(groups, all_of(groups.members), keys)
-  prove not skips(groups, all_of(groups.members), keys, rank, b)
 }
 
 // A group's key is the point where the last of its nodes begins.
@@ -189,24 +184,6 @@ proof fn two_moves_handle(
   claim is_handled(groups, after, rank), refines(before, after)
   claim if can_line_up(groups, before) { can_line_up(groups, after) }
 
-  prove every group in 0..groups.count {
-    groups.of_rank.of(rank).has(u32.wrap(group)) == groups.has(group, rank)
-  }
-
-  prove before[first] < before[last] and between[first] < between[last] and refines(before, after)
-  prove every a in 0..groups.count {
-    every b in 0..groups.count {
-      if after[a] == after[b] and groups.has(a, rank) and not groups.has(b, rank) {
-        after[first] < after[a] and after[a] < after[last]
-      }
-    }
-  } by {
-    prove between[a] == between[b]
-      and before[a] == before[b]
-      and before[first] < before[a]
-      and before[a] < before[last]
-  }
-
   move_is_forced(groups, rank, first, last, :back, before, between)
   move_is_forced(groups, rank, last, first, :front, between, after)
 }
@@ -231,11 +208,6 @@ proof fn move_is_forced(
 
   claim if can_line_up(groups, before) { can_line_up(groups, after) }
 
-  unfold can_line_up(groups, before)
-  prove every group in 0..groups.count {
-    groups.of_rank.of(rank).has(u32.wrap(group)) == groups.has(group, rank)
-  }
-
   prove every keys: Keys {
     if suits(groups, before, keys.values) { can_line_up(groups, after) }
   } by {
@@ -250,8 +222,6 @@ proof fn move_is_forced(
         has_between(groups, keys.values, rank, other, b, a)
       }
     }
-
-    shows_line_up(groups, after, keys.values)
   }
 }
 
@@ -267,9 +237,7 @@ proof fn choice_is_free(earlier: Graph, groups: Groups, last: Int, before: [Int]
 
   claim if can_line_up(groups, before) { can_line_up(groups, after) }
 
-  unfold can_line_up(groups, before)
   set = before.map(start => start == before[last])
-  prove every group, flag in set { not flag or (group <= last and 0 <= groups.top(group)) }
   prove every keys: Keys {
     if suits(groups, before, keys.values) { can_line_up(groups, after) }
   } by {
@@ -294,7 +262,6 @@ proof fn part_stands_apart(groups: Groups, starts: [Int], keys: [Int], member: I
 
   claim stands_apart(groups, set), lines_up(groups, set, keys)
 
-  unfold lines_up(groups, all_of(groups.members), keys)
   prove every rank in 0..groups.of_rank.size {
     every b in 0..set.size {
       not skips(groups, set, keys, rank, b)
@@ -302,14 +269,10 @@ proof fn part_stands_apart(groups: Groups, starts: [Int], keys: [Int], member: I
     }
   } by {
     prove not skips(groups, all_of(groups.members), keys, rank, b)
-    prove if crosses(groups, set, rank) { is_spread(groups, starts, rank) }
     prove if set[b] and crosses(groups, set, rank) and not groups.has(b, rank) {
       surrounds(groups, starts, rank, starts[b])
     }
   }
-
-  unfold stands_apart(groups, set)
-  unfold lines_up(groups, set, keys)
 }
 
 // The other parts are pushed away on both sides, to make room for this one's new keys.
@@ -369,14 +332,12 @@ proof fn settled_order_has_runs(groups: Groups, order: Partition, rank: Int, spa
     every place in span.first..=span.last { groups.has(order.items[place], rank) }
   }
 
-  unfold can_line_up(groups, order.starts())
   prove every keys: Keys {
     every place in span.first..=span.last {
       if suits(groups, order.starts(), keys.values) { groups.has(order.items[place], rank) }
     }
   } by {
     prove order.starts()[order.items[span.first]] <= order.starts()[order.items[place]]
-    prove order.starts()[order.items[place]] <= order.starts()[order.items[span.last]]
     has_between(
       groups,
       keys.values,

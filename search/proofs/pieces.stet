@@ -36,7 +36,6 @@ proof fn piece_is_swept(earlier: Graph, ranks: [Int], piece: Graph) {
     }
   } by {
     prove joins(piece, rank, a) and joins(piece, rank, b)
-    prove joins(earlier, ranks[rank], ranks[a]) and joins(earlier, ranks[rank], ranks[b])
   }
 
   prove every high in 0..ranks.size {
@@ -49,14 +48,8 @@ proof fn piece_is_swept(earlier: Graph, ranks: [Int], piece: Graph) {
     }
   } by {
     lower = lead_below(earlier, ranks[low], ranks[middle], ranks[high])
-    prove lower < ranks[middle] and joins(earlier, ranks[middle], lower)
     prove ranks.has(lower)
-    at = ranks.find(lower) else 0
-    prove 0 <= at < low and ranks[at] == lower
-    prove joins(piece, middle, at) and not joins(piece, high, at)
   }
-
-  unfold keeps_leads(piece)
 }
 
 // Each rank runs from its own number to that of the last one that lists it.

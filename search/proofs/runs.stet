@@ -23,12 +23,8 @@ proof fn sizes_show_run(groups: Groups, order: Partition, rank: Int, span: Inter
 
   own = groups.of_rank.of(rank)
   between = order.items[span.first..=span.last]
-  prove every group in own { between[order.place(group) - span.first] == group }
   pigeonhole(own, group => group, between)
-  if is_run(groups, order, rank, span) {
-    prove every group in between { own.has(group) }
-    pigeonhole(between, group => group, own)
-  }
+  if is_run(groups, order, rank, span) { pigeonhole(between, group => group, own) }
 }
 
 // Two nodes are linked exactly when they share a group.

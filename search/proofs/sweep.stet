@@ -41,8 +41,5 @@ proof fn order_keeps_leads(links: Graph, nodes: [u32], earlier: Graph) {
     prove lower < low
       and joins(links, nodes[lower], nodes[middle])
       and not joins(links, nodes[lower], nodes[high])
-    prove joins(earlier, middle, lower) and not joins(earlier, high, lower)
   }
-
-  unfold keeps_leads(earlier)
 }

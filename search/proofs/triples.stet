@@ -21,11 +21,8 @@ proof fn still_has_no_loop(links: Graph, sweep: Sweep, is_kept: [Bool], kept: Gr
   claim is_swept(again.earlier)
 
   prove every nodes: List<Int> { not is_loop(kept, nodes) } by {
-    prove every at in 0..nodes.size { is_kept[nodes[at]] } by {
-      prove joins(kept, nodes[max(at - 1, 0)], nodes[max(at, 1)])
-    }
+    prove every at in 0..nodes.size { is_kept[nodes[at]] }
 
-    prove is_loop(links, nodes)
     groups_rule_out_loop(links, sweep, nodes)
   }
 
@@ -170,7 +167,6 @@ proof fn rest_is_apart(earlier: Graph, set: [Bool], count: Int) {
     prove lead_below(earlier, low, count, high) < low
   }
 
-  unfold fits(earlier, front)
   unfold fits(earlier, without(set, 0))
   prove every a: Layout {
     every b: Layout {
@@ -214,7 +210,6 @@ proof fn finds_tips(
     fewer_fit(earlier, piece_set(earlier, count, []), piece_set(earlier, b, []))
   }
 
-  if ancestors.has(c) { fewer_fit(earlier, set, piece_set(earlier, c, ancestors)) }
   prove b < count and not ancestors.has(c)
   fewer_fit(earlier, without(set, 0), without(piece_set(earlier, count, []), 0))
   fewer_fit(earlier, without(set, b), piece_set(earlier, b, []))
@@ -251,7 +246,7 @@ proof fn tips_can_bypass(
     fits(earlier, without(set, third))
   claim can_bypass(links, nodes[from], nodes[to], nodes[third])
 
-  twins_fit(earlier, set, third, from)
+  twins_fit(earlier, set, third, from)  // Neither end is linked to the third.
   twins_fit(earlier, set, third, to)
   prove every rank in 0..set.size {
     if is_far(earlier, set, third, rank) { is_away(links, nodes[rank], nodes[third]) }
@@ -261,7 +256,6 @@ proof fn tips_can_bypass(
     not cuts_off(links, is_reached, nodes[from], nodes[to], nodes[third])
   } by {
     sides = nodes.map(node => is_reached[node])
-    prove divides(earlier, set, third, sides)
     divided_set_fits(earlier, set, third, from, to, sides)
   }
 }
