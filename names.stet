@@ -53,7 +53,6 @@ pub fn numbered_pairs<Node: Key + Copy>(nodes: [Node], pairs: [(Node, Node)]) ->
 }
 
 pub fn named_answer<Node: Equal + Copy>(nodes: [Node], take answer: Answer<Int>) -> Answer<Node> {
-  proved require has_only_nodes(nodes.size, answer)
   claim is_translation(nodes, old answer, result)
 
   match take answer {

@@ -122,18 +122,3 @@ spec fn is_translation<Node: Equal>(
       and are_named(nodes, triple.c_to_a, by_name.c_to_a)
   }
 }
-
-spec fn has_only_nodes(count: Int, answer: Answer<Int>) -> Bool {
-  match answer {
-    :intervals(_) => true
-    :bare_loop(numbers) => are_below(count, numbers)
-    :triple(triple) => are_below(count, [triple.a, triple.b, triple.c])
-      and are_below(count, triple.a_to_b)
-      and are_below(count, triple.b_to_c)
-      and are_below(count, triple.c_to_a)
-  }
-}
-
-spec fn are_below(count: Int, numbers: [Int]) -> Bool {
-  every number in numbers { 0 <= number < count }
-}

@@ -4,6 +4,9 @@
 // each caller's release prove `arrange_named` for its own type of names.
 must not panic
 
+// In this folder, a function with a `proved require` is `internal` and not `pub`. Otherwise each
+// caller's release would have to prove the whole search again. test/importer.sh checks that.
+
 import ../links { Links }
 import ../rules {
   Answer, are_linked, has_bare_loop, has_shortest_paths, is_bare_loop, is_right, overlap,

@@ -11,7 +11,7 @@ pub type Columns { pub readonly size: Size, starts: List<Int>, nodes: List<u32> 
     0 <= @starts[target] <= @starts[target + 1] and @starts[target + 1] <= @nodes.size
   }
 
-pub fn Columns.new(rows: Graph, size: Size) -> Columns {
+internal fn Columns.new(rows: Graph, size: Size) -> Columns {
   proved require has_sorted_rows(rows, size), size <= 1 << 30
   claim never panics
   claim result.size == size and result.are_of(rows)
@@ -93,7 +93,7 @@ pub fn Columns.new(rows: Graph, size: Size) -> Columns {
 }
 
 // The nodes that lead to a target, in rising order.
-pub fn Columns.of(self, target: Int) -> [u32] {
+internal fn Columns.of(self, target: Int) -> [u32] {
   proved require 0 <= target < @size
   claim never panics
 

@@ -17,7 +17,7 @@ pub type Groups {
   claim @of_rank.are_of(@members) and @of_rank.size <= 1 << 30
 
 // `earlier` has to come from a sweep that found no loop.
-pub fn Groups.new(earlier: Graph) -> Groups {
+internal fn Groups.new(earlier: Graph) -> Groups {
   proved require is_swept(earlier)
   claim never panics
   claim result.are_of(earlier)

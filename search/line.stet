@@ -14,7 +14,7 @@ import ./shapes { is_swept, joins }
 
 // Returns each rank's interval, which runs from the place of its first group to that of its last,
 // or none if the groups can't be lined up. `earlier` has to come from a sweep that found no loop.
-pub fn line_up(earlier: Graph) -> List<Interval>? {
+internal fn line_up(earlier: Graph) -> List<Interval>? {
   proved require is_swept(earlier)
   claim never panics
   claim terminates
@@ -34,6 +34,7 @@ pub fn line_up(earlier: Graph) -> List<Interval>? {
     span = span_of(order, own)
     proof sizes_show_run(groups, order, rank, span)
     proof settled_order_has_runs(groups, order, rank, span)
+    prove if can_line_up(groups, order.starts()) { is_run(groups, order, rank, span) }
     if span.last - span.first + 1 != own.size { return none }
     intervals.push(span)
   }

@@ -9,7 +9,7 @@ import ./sweep { Sweep, is_lexicographic, parent, tie_breaker }
 
 // There's no such loop exactly when each node's earlier neighbors are all linked to each other.
 // It's enough to test them against its parent, since the parent's own are tested too.
-pub fn find_loop(links: Graph, sweep: Sweep) -> List<Int>? {
+internal fn find_loop(links: Graph, sweep: Sweep) -> List<Int>? {
   proved require sweep.is_of(links)
   claim never panics
   claim terminates

@@ -21,7 +21,7 @@ pub type Partition {
   claim lists_picks(@parts, @parts_with_picks)
 
 // Puts the items `0..size` in one part.
-pub fn Partition.new(size: Size) -> Partition {
+internal fn Partition.new(size: Size) -> Partition {
   proved require size <= max_size
   claim never panics
   claim result.items.size == size
@@ -34,14 +34,14 @@ pub fn Partition.new(size: Size) -> Partition {
   }
 }
 
-pub fn Partition.place(self, item: Int) -> Int {
+internal fn Partition.place(self, item: Int) -> Int {
   proved require 0 <= item < @items.size
 
   @spots[item].place
 }
 
 // The position in `parts` of an item's part. It holds until the next split.
-pub fn Partition.part(self, item: Int) -> Int {
+internal fn Partition.part(self, item: Int) -> Int {
   proved require 0 <= item < @items.size
 
   @spots[item].part
@@ -49,7 +49,7 @@ pub fn Partition.part(self, item: Int) -> Int {
 
 // Picks an item, unless it's already picked. All picks up to a split, and that split, have to name
 // the same side.
-pub fn Partition.pick(edit self, item: Int, side: Side) {
+internal fn Partition.pick(edit self, item: Int, side: Side) {
   proved require 0 <= item < @items.size
   claim never panics
   claim @items.size == old @items.size

@@ -11,7 +11,7 @@ type Reach { steps: List<u32>, came_from: List<u32> }
 
 // A shortest path between two nodes, on which nothing but the ends is `avoided` or one of its
 // neighbors. Being shortest, it has no shortcuts.
-pub fn path_around(links: Graph, from: Int, to: Int, avoided: Int) -> List<Int>? {
+internal fn path_around(links: Graph, from: Int, to: Int, avoided: Int) -> List<Int>? {
   proved require is_undirected(links)
   proved require 0 <= from < links.node_count,
     0 <= to < links.node_count,

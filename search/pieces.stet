@@ -11,7 +11,7 @@ import ./shapes {
 import ./sweep { parent }
 
 // A rank and its ancestors, in rising order. They include all of their own earlier neighbors.
-pub fn lineage(earlier: Graph, rank: Int) -> List<Int> {
+internal fn lineage(earlier: Graph, rank: Int) -> List<Int> {
   proved require is_swept(earlier), 0 <= rank < earlier.node_count
   claim never panics
   claim terminates
@@ -42,7 +42,7 @@ pub fn lineage(earlier: Graph, rank: Int) -> List<Int> {
 
 // Keeps the first `count` ranks and a lineage, and renumbers them to close the gaps. No rank that's
 // kept loses an earlier neighbor, so a sweep of just these could have visited them in this order.
-pub fn piece_of(earlier: Graph, count: Int, ancestors: [Int]) -> Graph {
+internal fn piece_of(earlier: Graph, count: Int, ancestors: [Int]) -> Graph {
   proved require is_swept(earlier), 0 <= count <= earlier.node_count, is_lineage(earlier, ancestors)
   claim never panics
   claim is_swept(result)

@@ -22,7 +22,7 @@ pub fn Pivots.new(size: Size) -> Pivots {
 pub fn Pivots.next(edit self) -> u32? { @waiting.pop() }
 
 // Adds the nodes that have a group in this half of a part that was just split, and one outside it.
-pub fn Pivots.add_split_nodes(edit self, groups: Groups, half: [u32]) {
+internal fn Pivots.add_split_nodes(edit self, groups: Groups, half: [u32]) {
   proved require @was_added.size == groups.of_rank.size
   proved require half.size <= groups.count,
     half.all_distinct(group => group),

@@ -4,7 +4,7 @@ import graph { Graph }
 import ../links { max_size }
 
 // Adds a node with these successors.
-pub inline fn add_row(edit graph: Graph, row: [u32]) {
+internal inline fn add_row(edit graph: Graph, row: [u32]) {
   proved require is_finished(graph), graph.node_count < max_size
   claim never panics
   claim is_finished(graph), graph.node_count == old graph.node_count + 1

@@ -21,7 +21,7 @@ pub type Sweep {
   claim every node in @nodes { node < @nodes.size }
   claim @nodes.all_distinct(node => node)
 
-pub fn Sweep.new(links: Graph, start: Int = 0) -> Sweep {
+internal fn Sweep.new(links: Graph, start: Int = 0) -> Sweep {
   proved require is_undirected(links)
   proved require 0 <= start < links.node_count or links.node_count == 0
   claim never panics
@@ -125,13 +125,29 @@ fn visit(edit order: Partition, links: Graph, node: Int, rank: Int, edit visited
     }
   }
 
+  spec picked = order
   order.split(:front)
+  prove every other in 0..links.node_count {
+    if order.place(other) > rank { picked.is_picked(other, :front) == joins(links, node, other) }
+  }
+
+  prove every a in 0..links.node_count {
+    every b in 0..links.node_count {
+      lead_in(order, a, b)
+        == if lead_in(alone, a, b) != 0 {
+          lead_in(alone, a, b)
+        } else {
+          Int(picked.is_picked(a, :front)) - Int(picked.is_picked(b, :front))
+        }
+    }
+  }
+
   visited.sort()
   visited.dedup()
 }
 
 // The latest of a rank's earlier neighbors.
-pub fn parent(earlier: Graph, rank: Int) -> Int? {
+internal fn parent(earlier: Graph, rank: Int) -> Int? {
   proved require 0 <= rank < earlier.node_count
 
   Int(try earlier.successors(rank).last())

@@ -27,7 +27,7 @@ import ./sweep { Sweep }
 import ./tips { divided_set_fits, divides, extent, is_far, is_tip, twins_fit, without }
 
 // The sweep has to be one that found no loop, and whose groups couldn't be lined up.
-pub fn find_triple(links: Graph, sweep: Sweep) -> Triple<Int> {
+internal fn find_triple(links: Graph, sweep: Sweep) -> Triple<Int> {
   proved require sweep.is_of(links),
     is_swept(sweep.earlier),
     not fits(sweep.earlier, all_of(sweep.earlier))

@@ -1,0 +1,29 @@
+#!/bin/sh
+# Adds the package to a new program, which then has to release with names of its own type. The
+# package's proofs can pass here and still stop such a release, if that has to make them again.
+set -eu
+
+package=$PWD
+program=$(mktemp -d)
+trap 'rm -rf "$program"' EXIT
+cd "$program"
+
+stet new . tool empty
+stet add "$package" local/overlaps
+rm -f src/main.tests
+cat > src/main.stet <<'END'
+import local/overlaps
+
+data Sample { site: Text, number: Int? }
+
+fn main() {
+  a = Sample { site: "trench", number: 1 }
+  b = Sample { site: "trench", number: none }
+  if overlaps.arrange_named([a, b], [(a, b)]) is :intervals(intervals) {
+    for interval in intervals { Console.print("{interval.first} to {interval.last}") }
+  }
+}
+END
+
+stet release
+test "$(out/main)" = "$(printf '0 to 0\n0 to 0')"
