@@ -18,6 +18,8 @@
 
 ## Other rules
 - A graph that has both kinds of evidence gets the loop.
+- If the input has several faults, a repeated name is reported before an unknown node, and both
+  before its size. Of several of one kind, it's the first.
 - The points of the line are numbered from 0 without gaps, one for each group of mutually linked
   nodes that no other node could join.
 - The same nodes and pairs in the same order always give the same answer. Another order may give

@@ -55,18 +55,39 @@ Time grows about in step with the input. A million nodes with up to ten million 
 about 2 seconds, and 5 seconds for a triple whose paths needed all million nodes.
 
 ## What's proved, checked and tested
-**Checked on every call.** Before `arrange` returns, it checks its answer against your pairs, and it
-panics if that's wrong. The check is proved to accept exactly these answers (rules.stet):
+**Proved,** of both calls. The claims are in overlaps.stet, and rules.stet and named_rules.stet
+define their terms. For `arrange_named` they speak of your own names and pairs.
+- Every graph gets an answer. A call always ends and never panics, and it fails only for a repeated
+  name, an unknown node or too large an input.
+- The error names the first repeated name, or if there's none, the first pair with an unknown node.
 - Every node has an interval, and two overlap exactly when their nodes are linked.
-- A loop has four or more different nodes, and no shortcut.
+- A loop has four or more different nodes, each linked to the next, and no shortcut. You get one
+  whenever the graph has one.
 - A triple has a path between each pair that avoids the third node and its neighbors.
+- Each of a triple's paths is as short as any that could take its place. So is a loop's way round
+  from its first node to its last but one, among those that avoid the last and its other neighbors.
+- A loop or a triple rules out every arrangement on a line, so pairs that came from real intervals
+  are never refused (proved.stet).
+- You get the same kind of answer if you renumber or reorder the nodes, or reorder, flip or repeat
+  the pairs (proofs/kinds.stet).
 
-**Proved.**
-- Such a loop or triple rules out every arrangement on a line, so `arrange` never returns one for
-  pairs that came from real intervals (proved.stet).
-- `arrange` fails with an error exactly when a pair names an unknown node or the input is too large.
+**Where the proofs stop.**
+- `arrange_named` is proved for names that are `Int`, `Text` or `Str`. Other keys go through the
+  same code, but translating them to numbers and back is only tested, with one record type.
+- They assume that memory doesn't run out, and take the claims of Stet's own libraries as given.
+- They don't say that the evidence is the smallest in the graph, and it isn't always.
+
+**Checked on every call.** `arrange` also checks its answer against your pairs before it returns it,
+and would panic at a wrong one. That check is proved to accept just the right answers, and to pass.
+
+`stet add` reports 1 call of `panic`, 7 unproved guards and 3 loops that may not end, since it
+doesn't go by the claims. They're that check, the lookups that turn numbers back into names, and
+loops in the search. The proof that every graph gets an answer rules them all out, for the types of
+names that it covers.
 
 **Only tested.**
-- That the search always ends with an answer that passes the check, and so never panics. It's run on
-  every graph of up to seven nodes, on random larger ones, and on graphs of a million nodes.
-- Which error is reported, and how `arrange_named` translates names to numbers and back.
+- That the line's points are numbered from 0 without gaps, one for each group of mutually linked
+  nodes that no other node could join. That's run on every graph of six nodes, and on random larger
+  ones, where a slow model also judges the answer's kind and its paths' lengths.
+- The wording of the errors.
+- Speed. The tests run graphs of a million nodes and print their times, but set no limit on them.

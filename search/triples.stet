@@ -9,6 +9,8 @@
 // far, and it's a tip, since a node's earlier neighbors are all linked. Drop the nodes after it,
 // and do that twice more, each time beginning with the tips that are known so as to end at a new
 // one.
+//
+// The proof doesn't use their list. tips.stet shows that any three such tips have the paths.
 
 part proofs/triples
 
