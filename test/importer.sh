@@ -1,6 +1,7 @@
 #!/bin/sh
-# Adds the package to a new program, which then has to release with names of its own type. The
-# package's proofs can pass here and still stop such a release, if that has to make them again.
+# Adds the package to a new program, which then has to release with names of its own type, and again
+# with a claim of its own. The package's proofs can pass here and still stop such a release, which
+# has to make them again without proofs/found/.
 set -eu
 
 package=$PWD
@@ -27,3 +28,23 @@ END
 
 stet release
 test "$(out/main)" = "$(printf '0 to 0\n0 to 0')"
+
+# Any claim makes a release prove part of the search, even one that isn't about the package.
+cat > src/main.stet <<'END'
+import local/overlaps
+
+fn half(count: Size) -> Int {
+  claim result <= count
+
+  count / 2
+}
+
+fn main() {
+  if overlaps.arrange(half(4), [(0, 1)]) is :intervals(intervals) {
+    Console.print("{intervals.size} intervals")
+  }
+}
+END
+
+stet release
+test "$(out/main)" = "2 intervals"
