@@ -34,7 +34,6 @@ internal fn line_up(earlier: Graph) -> List<Interval>? {
     span = span_of(order, own)
     proof sizes_show_run(groups, order, rank, span)
     proof settled_order_has_runs(groups, order, rank, span)
-    prove if can_line_up(groups, order.starts()) { is_run(groups, order, rank, span) }
     if span.last - span.first + 1 != own.size { return none }
     intervals.push(span)
   }

@@ -328,8 +328,16 @@ proof fn settled_order_has_runs(groups: Groups, order: Partition, rank: Int, spa
   require order.items.size == groups.count, are_alone(order.starts(), 0)
   require 0 <= span.first <= span.last, span.last < groups.count
   require groups.has(order.items[span.first], rank), groups.has(order.items[span.last], rank)
-  claim if can_line_up(groups, order.starts()) {
-    every place in span.first..=span.last { groups.has(order.items[place], rank) }
+  require 0 <= rank < groups.of_rank.size
+  require every group in groups.of_rank.of(rank) { span.first <= order.place(group) <= span.last }
+  claim if can_line_up(groups, order.starts()) { is_run(groups, order, rank, span) }
+
+  // None of the node's groups is outside the span.
+  prove every place, group in order.items {
+    if groups.has(group, rank) { span.first <= place <= span.last }
+  } by {
+    prove if groups.has(group, rank) { groups.of_rank.of(rank).has(group) }
+    prove order.place(group) == place
   }
 
   prove every keys: Keys {
