@@ -96,21 +96,33 @@ fn make_forced_moves(groups: Groups, edit order: Partition, edit pivots: Pivots)
     invariant if can_line_up(groups, (old order).starts()) { can_line_up(groups, order.starts()) }
     decreases pivots.work_left()
 
-    own = groups.of_rank.of(rank)
-    span = span_of(order, own)
-    first = order.items[span.first]
-    last = order.items[span.last]
     spec before = order.starts()
-    prove every group, start in before {
-      if groups.has(group, rank) { before[first] <= start <= before[last] }
-    }
-
-    move(groups, own, first, :back, edit order, edit pivots)
-    spec between = order.starts()
-    move(groups, own, last, :front, edit order, edit pivots)
-    proof two_moves_handle(groups, rank, first, last, before, between, order.starts())
+    gather(groups, rank, edit order, edit pivots)
     proof moves_keep_handled(groups, before, order.starts())
   }
+}
+
+// Moves a node's groups in its first part to the back, and those in its last part to the front.
+fn gather(groups: Groups, rank: Int, edit order: Partition, edit pivots: Pivots) {
+  proved require order.has_no_picks(), pivots.are_of(groups, order.starts())
+  proved require 0 <= rank < groups.of_rank.size, is_spread(groups, order.starts(), rank)
+  claim never panics
+  claim terminates
+  claim order.has_no_picks(), pivots.are_of(groups, order.starts()), pivots.follow(old pivots)
+  claim is_handled(groups, order.starts(), rank), refines((old order).starts(), order.starts())
+  claim if can_line_up(groups, (old order).starts()) { can_line_up(groups, order.starts()) }
+
+  own = groups.of_rank.of(rank)
+  span = span_of(order, own)
+  first = order.items[span.first]
+  last = order.items[span.last]
+  proof ends_are_outermost(groups, order, rank, span)
+
+  spec before = order.starts()
+  move(groups, own, first, :back, edit order, edit pivots)
+  spec between = order.starts()
+  move(groups, own, last, :front, edit order, edit pivots)
+  proof two_moves_handle(groups, rank, first, last, before, between, order.starts())
 }
 
 // Cuts the part that `anchor` is in, so that its chosen groups are on one side of the rest.

@@ -19,7 +19,11 @@ pub fn Pivots.new(size: Size) -> Pivots {
   }
 }
 
-pub fn Pivots.next(edit self) -> u32? { @waiting.pop() }
+pub fn Pivots.next(edit self) -> u32? {
+  claim if result is not none { 0 <= @work_left() < (old self).work_left() }
+
+  @waiting.pop()
+}
 
 // Adds the nodes that have a group in this half of a part that was just split, and one outside it.
 internal fn Pivots.add_split_nodes(edit self, groups: Groups, half: [u32]) {

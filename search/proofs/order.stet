@@ -162,6 +162,24 @@ proof fn moves_keep_handled(groups: Groups, before: [Int], after: [Int]) {
   }
 }
 
+// The groups at the ends of a node's span are in the first and last of its parts.
+proof fn ends_are_outermost(groups: Groups, order: Partition, rank: Int, span: Interval) {
+  require order.items.size == groups.count, 0 <= rank < groups.of_rank.size
+  require 0 <= span.first <= span.last, span.last < groups.count
+  require every group in groups.of_rank.of(rank) { span.first <= order.place(group) <= span.last }
+  claim every group, start in order.starts() {
+    if groups.has(group, rank) {
+      order.starts()[order.items[span.first]] <= start <= order.starts()[order.items[span.last]]
+    }
+  }
+
+  prove every group in 0..groups.count {
+    if groups.has(group, rank) { span.first <= order.place(group) <= span.last }
+  } by {
+    prove if groups.has(group, rank) { groups.of_rank.of(rank).has(u32(group)) }
+  }
+}
+
 proof fn two_moves_handle(
   groups: Groups,
   rank: Int,
