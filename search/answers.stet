@@ -4,8 +4,8 @@
 // each caller's release prove `arrange_named` for its own type of names.
 must not panic
 
-// In this folder, a function with a `proved require` is `internal` and not `pub`. Otherwise each
-// caller's release would have to prove the whole search again. test/importer.sh checks that.
+// In this folder, a function with a `proved require` is `internal` and not `pub`. Otherwise even
+// a caller with no claims would have to prove the whole search again in its release.
 
 import ../links { Links }
 import ../rules {

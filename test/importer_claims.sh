@@ -1,8 +1,7 @@
 #!/bin/sh
 # A new program has to be able to rely on each kind of claim that the two calls make, with names of
 # each proved type and of its own. Its release proves those claims again, and a proof that only just
-# passes here can fail there. Run this from the project's top after a change to the search or to a
-# proof. It takes over a minute.
+# passes here can fail there.
 set -eu
 
 package=$PWD
