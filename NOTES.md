@@ -4,8 +4,13 @@
 - **Do intervals that only touch overlap?** The spec doesn't say. Here both ends belong to an
   interval, so 0 to 1 and 1 to 2 overlap.
 - **How small is "a small structure"?** Here each path is as short as it can be for the nodes
-  that were chosen, but the graph may hold smaller evidence elsewhere. Evidence can't always be
-  short: a ring of a million nodes has only the whole ring to show.
+  that were chosen, but the graph may hold far smaller evidence elsewhere. A ring of a million nodes
+  that's listed before a ring of four is the one that's shown. Looking for the smallest would take
+  a search from every node, and time would no longer grow in step with the input. Evidence can't
+  always be short: the long ring by itself has only the whole ring to show.
+- **Must a program under `must not panic` or `must terminate` be able to call this?** Here it can't.
+  Allowing it would mean dropping the panic at a wrong answer, giving the lookups of names a
+  fallback that could hide a bug, and rewriting three loops around a count.
 
 ## Rules that must always hold
 1. Two of my intervals overlap exactly when I linked their nodes, and every node gets one.

@@ -51,8 +51,20 @@ how long anything lasted, or which end of the line came first.
 A call fails with `:unknown_node(i)` if pair `i` names a node that doesn't exist, with
 `:repeated_node(i)` if name `i` was listed before, or with `:too_large` past 2^30 nodes or pairs.
 
-Time grows about in step with the input. A million nodes with up to ten million pairs took up to
-about 2 seconds, and 5 seconds for a triple whose paths needed all million nodes.
+Time grows about in step with the input. A million nodes with up to ten million pairs took about 2
+seconds for intervals or a loop, and up to 11 seconds for a triple.
+
+Each node takes about 100 bytes, even if it's in no pair, so memory may run out well before 2^30.
+If your numbers have large gaps, as ids do, pass them to `arrange_named`.
+
+## If your program has claims
+Your own claims can rely on those of both calls, with names of your own type too. Any claim, even
+one about something else, makes your first release prove the search again. That takes about half a
+minute, and writes proofs/found/ for you to commit.
+
+A release refuses either call under `must not panic` or `must terminate`, since those lines don't go
+by this package's claims. Write `claim never panics` and `claim terminates` on the function that
+makes the call instead. `must only panic explicitly` works.
 
 ## What's proved, checked and tested
 **Proved,** of both calls. The claims are in overlaps.stet, and rules.stet and named_rules.stet
@@ -73,9 +85,11 @@ define their terms. For `arrange_named` they speak of your own names and pairs.
 
 **Where the proofs stop.**
 - `arrange_named` is proved for names that are `Int`, `Text` or `Str`. Other keys go through the
-  same code, but translating them to numbers and back is only tested, with one record type.
+  same code, but translating them to numbers and back is only tested, with one record type, unless
+  a claim of yours relies on it.
 - They assume that memory doesn't run out, and take the claims of Stet's own libraries as given.
-- They don't say that the evidence is the smallest in the graph, and it isn't always.
+- They don't say that the evidence is small. You may get a loop of a million nodes from a graph
+  that also has one of four, and the same goes for a triple's paths.
 
 **Checked on every call.** `arrange` also checks its answer against your pairs before it returns it,
 and would panic at a wrong one. That check is proved to accept just the right answers, and to pass.
@@ -90,4 +104,5 @@ names that it covers.
   nodes that no other node could join. That's run on every graph of six nodes, and on random larger
   ones, where a slow model also judges the answer's kind and its paths' lengths.
 - The wording of the errors.
+- That a program which adds the package can be released, with or without claims of its own.
 - Speed. The tests run graphs of a million nodes and print their times, but set no limit on them.
