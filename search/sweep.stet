@@ -127,10 +127,13 @@ fn visit(edit order: Partition, links: Graph, node: Int, rank: Int, edit visited
 
   spec picked = order
   order.split(:front)
+
+  // The unvisited nodes that were picked are the neighbors.
   prove every other in 0..links.node_count {
     if order.place(other) > rank { picked.is_picked(other, :front) == joins(links, node, other) }
   }
 
+  // The split only breaks ties. A caller's release can't prove the claim without these two steps.
   prove every a in 0..links.node_count {
     every b in 0..links.node_count {
       lead_in(order, a, b)
