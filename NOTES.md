@@ -1,31 +1,35 @@
 # Notes
 
 ## Open questions about the spec
-- **Do intervals that only touch overlap?** The spec doesn't say. Here both ends belong to an
-  interval, so 0 to 1 and 1 to 2 overlap.
-- **How small is "a small structure"?** Here each path is as short as it can be for the nodes
-  that were chosen, but the graph may hold far smaller evidence elsewhere. A ring of a million nodes
-  that's listed before a ring of four is the one that's shown. Looking for the smallest would take
-  a search from every node, and time would no longer grow in step with the input. Evidence can't
-  always be short: the long ring by itself has only the whole ring to show.
-- **Must a program under `must not panic` or `must terminate` be able to call this?** Here it can't.
-  Allowing it would mean dropping the panic at a wrong answer, giving the lookups of names a
-  fallback that could hide a bug, and rewriting three loops around a count.
+None.
 
 ## Rules that must always hold
 1. Two of my intervals overlap exactly when I linked their nodes, and every node gets one.
 2. A loop that I'm shown has four or more different nodes, each linked to the next, and no shortcut.
 3. Three nodes that I'm shown come with a path between each pair that avoids the third and its
    neighbors.
-4. I'm never refused when some arrangement on a line would fit.
+4. I'm never refused when some arrangement on a line would fit my pairs and keep my orders.
 5. I get an answer for every graph, however long, dense or scattered it is.
-6. A pair that names a node that I don't have is reported, and never dropped or guessed at.
+6. A pair, an order or a question that names a node that I don't have is reported, and never dropped
+   or guessed at.
+7. My intervals keep every order that I gave.
+8. I'm shown a conflict only when no arrangement of my pairs keeps the orders in it, and none of
+   them is spare.
+9. I'm told "before" or "after" exactly when every arrangement that fits my pairs and orders agrees.
 
 ## Other rules
+- Intervals that only touch overlap, as 0 to 1 and 1 to 2 do.
+- Evidence needn't be the smallest in the graph.
+- A program under `must not panic` or `must terminate` may be refused when it calls this.
 - A graph that has both kinds of evidence gets the loop.
-- If the input has several faults, a repeated name is reported before an unknown node, and both
-  before its size. Of several of one kind, it's the first.
+- Pairs that can't fit get the same loop or triple whatever the orders say.
+- If the intervals that the pairs get alone keep every order, those are the ones returned.
+- A conflict needn't be the smallest. But if any order is between two linked nodes, or a node and
+  itself, the first such order is the conflict. A repeated order goes by its first position.
+- If the input has several faults, a repeated name is reported first, then a pair's unknown node,
+  then an order's, then too many orders, then too many nodes or pairs. Of several of one kind, it's
+  the first. A fault is reported even if the pairs can't fit.
 - The points of the line are numbered from 0 without gaps, one for each group of mutually linked
   nodes that no other node could join.
-- The same nodes and pairs in the same order always give the same answer. Another order may give
+- The same lists of nodes, pairs and orders always give the same answer. Shuffling them may give
   another one, of the same kind.
