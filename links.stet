@@ -51,8 +51,12 @@ pub fn Links.new(node_count: Size, pairs: [(Int, Int)]) -> Links {
 
   claim if fails InputError(error) { is_right_error(node_count, pairs, error) }
 
-  stray = pairs.find_where(((a, b)) => not (0 <= a < node_count and 0 <= b < node_count))
-  if stray is some(at) { fail InputError.unknown_node(at) }
+  if find_stray(node_count, pairs) is some(at) { fail InputError.unknown_node(at) }
   network = Network.undirected(node_count, pairs) else fail InputError.too_large
   Links { pairs, graph: network.graph }
+}
+
+// The position of the first pair that names a node that doesn't exist.
+pub fn find_stray(node_count: Size, pairs: [(Int, Int)]) -> Int? {
+  pairs.find_where(((a, b)) => not (0 <= a < node_count and 0 <= b < node_count))
 }

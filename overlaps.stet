@@ -1,15 +1,17 @@
 // Decides whether a graph of overlaps could come from stretches along one line. It returns such
-// intervals, or a small structure that makes it impossible.
+// intervals, or a small structure that makes it impossible. It can also keep orders that are known.
 
 pub module
 
 import ./checks { check_answer }
-import ./links { Links, is_right_error, max_size }
+import ./links { Links, find_stray, is_right_error, max_size }
 import ./named_rules {
   are_distinct, are_known, has_bare_loop_by_name, has_shortest_paths_by_name, is_right_by_name,
   is_right_error_by_name,
 }
 import ./names { answer_carries_over, named_answer, numbered_pairs }
+import ./order_rules { Outcome }
+import ./orders/timeline { keep_orders }
 import ./rules { are_in_range, has_bare_loop, has_shortest_paths, is_right }
 import ./search/answers { search }
 
@@ -17,6 +19,10 @@ pub type Answer<Node> = rules.Answer<Node>
 pub type Interval = rules.Interval
 pub type Triple<Node> = rules.Triple<Node>
 pub type InputError = links.InputError
+
+pub type OrderedAnswer = Outcome<Int, Timeline>
+pub type Timeline = timeline.Timeline
+pub type OrderError = order_rules.OrderError
 
 // Gives each of the nodes `0..node_count` an interval, so that two overlap exactly when they're one
 // of the pairs, or else shows why that can't be done. A pair may be in either order or repeated.
@@ -61,4 +67,22 @@ pub fn arrange_named<Node: Key + Copy>(nodes: [Node], pairs: [(Node, Node)]) -> 
   named = named_answer(nodes, answer)
   proof answer_carries_over(nodes, pairs, numbered, by_number, named)
   named
+}
+
+// Like `arrange`, but for each order (a, b) the intervals have a end before b begins. If the pairs
+// fit and the orders can't all be kept, it shows which of them conflict. An order may be repeated.
+pub fn arrange_with_orders(
+  node_count: Size,
+  pairs: [(Int, Int)],
+  orders: [(Int, Int)],
+) -> OrderedAnswer fails InputError | OrderError {
+  if find_stray(node_count, pairs) is some(at) { fail InputError.unknown_node(at) }
+  if find_stray(node_count, orders) is some(at) { fail OrderError.unknown_in_order(at) }
+  if orders.size > max_size { fail OrderError.too_many_orders }
+
+  match arrange(node_count, pairs) {
+    :intervals(found) => keep_orders(found, orders)
+    :bare_loop(nodes) => :bare_loop(nodes)
+    :triple(triple) => :triple(triple)
+  }
 }

@@ -1,0 +1,28 @@
+// What an answer or an error means when some orders are known. The order (a, b) says that a ended
+// before b began.
+
+pub module
+
+import ./links { max_size }
+import ./rules { Triple }
+
+// A conflict holds the positions, ascending, of orders that can't all hold, with none to spare. A
+// loop or a triple means that the pairs alone can't fit.
+pub type Outcome<Node, Timeline> =
+  | timeline(Timeline)
+  | conflict(List<Int>)
+  | bare_loop(List<Node>)
+  | triple(Triple<Node>)
+
+// `unknown_in_order` holds the position of the first order that names a node that doesn't exist.
+// These aren't cases of InputError, since a caller's `match` on that would no longer build.
+pub type OrderError = unknown_in_order(Int) | too_many_orders
+
+OrderError is Shown {
+  fn text(self) -> Text {
+    match self {
+      :unknown_in_order(at) => "the order at index {at} names a node that doesn't exist"
+      :too_many_orders => "there are more than {max_size} orders"
+    }
+  }
+}

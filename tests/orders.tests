@@ -1,0 +1,122 @@
+// Known orders, as a caller sees them.
+
+import random { Rng }
+import ../overlaps { Interval, OrderError, Timeline, arrange, arrange_with_orders }
+import ./graphs {
+  FewNode, Pairs, chain, each_graph, few, has_link, plain_pairs, random_overlaps, ring, spider,
+}
+import ./model { Model }
+import ./order_model { OrderModel }
+import ./plain { is_plain_arrangement }
+
+fn ends(intervals: [Interval]) -> Pairs { intervals.map(each => (each.first, each.last)) }
+
+fn keeps(intervals: [Interval], orders: [(Int, Int)]) -> Bool {
+  orders.all(((a, b)) => intervals[a].last < intervals[b].first)
+}
+
+fn timeline_of(size: Size, pairs: [(Int, Int)], orders: [(Int, Int)]) -> Timeline {
+  :timeline(timeline) = arrange_with_orders(size, pairs, orders) else panic("refused")
+  timeline
+}
+
+// Holds the answer to each rule in NOTES.md, and returns whether it's a timeline.
+fn judged_fit(size: Size, pairs: [(Int, Int)], orders: [(Int, Int)]) -> Bool {
+  model = OrderModel.new(size, pairs)
+  unordered = arrange(size, pairs)
+  answer = arrange_with_orders(size, pairs, orders)
+  match answer {
+    :timeline(timeline) => {
+      intervals = timeline.intervals()
+      expect is_plain_arrangement(size, pairs, intervals) and keeps(intervals, orders)
+      expect Model.new(size, pairs).has_a_point_for_each_group(:intervals(copy intervals))
+      expect unordered is :intervals(plain) and (plain == intervals) == keeps(plain, orders)
+    }
+    :conflict(positions) => {
+      expect unordered is :intervals(_) and model.is_conflict(orders, positions)
+      if orders.find_where(((a, b)) => a == b or has_link(pairs, a, b)) is some(at) {
+        expect positions == [at]
+      }
+    }
+    :bare_loop(nodes) => expect unordered == :bare_loop(nodes)
+    :triple(triple) => expect unordered == :triple(triple)
+  }
+
+  answer is :timeline(_)
+}
+
+const star: Pairs = [(0, 1), (0, 2), (0, 3), (0, 4)]
+
+test "one order turns a whole chain, so that another can't turn it back" {
+  timeline = timeline_of(6, chain(5), [(0, 2), (5, 0)])
+  expect ends(timeline.intervals()) == [(1, 1), (1, 2), (2, 3), (3, 4), (4, 4), (0, 0)]
+  expect arrange_with_orders(6, chain(5), [(0, 2), (5, 0), (4, 2)]) is :conflict([0, 2])
+}
+
+test "a conflict can go round several pieces, and a repeated order goes by its first position" {
+  orders = [(0, 2), (3, 4), (0, 2), (5, 1)]
+  expect arrange_with_orders(6, [(0, 1), (2, 3), (4, 5)], orders) is :conflict([0, 1, 3])
+}
+
+test "nodes under one long one can go in any order" {
+  timeline = timeline_of(5, star, [(3, 1), (1, 2)])
+  expect ends(timeline.intervals())[0] == (0, 3)
+}
+
+test "a chain under a long node moves as one, and turns by itself" {
+  pairs = star + [(1, 2), (2, 3)]
+  turned = timeline_of(5, pairs, [(4, 1), (3, 1)])
+  expect ends(turned.intervals()) == [(0, 2), (2, 2), (1, 2), (1, 1), (0, 0)]
+}
+
+test "an order between linked nodes, or a node and itself, is a conflict by itself" {
+  expect arrange_with_orders(3, [(0, 1)], [(2, 0), (1, 0)]) is :conflict([1])
+  expect arrange_with_orders(3, [(0, 1)], [(2, 2)]) is :conflict([0])
+}
+
+test "pairs that can't fit get the same evidence whatever the orders say" {
+  (size, pairs) = each((4, ring(4)), (7, spider(2)))
+  expect not judged_fit(size, pairs, [(0, 1)])
+}
+
+test "a pair's unknown node is reported first, then an order's, and then the size" {
+  size = each(4, (1 << 30) + 1)
+  orders = [(0, 2), (0, size + 5), (-1, 0)]
+  expect arrange_with_orders(size, ring(4), orders) fails :unknown_in_order(1)
+  expect arrange_with_orders(size, ring(4) + [(0, size + 3)], orders) fails :unknown_node(4)
+  expect arrange_with_orders((1 << 30) + 1, ring(4), [(0, 2)]) fails :too_large
+}
+
+expect judged_fit(0, [], [])
+expect "{OrderError.unknown_in_order(3)}" == "the order at index 3 names a node that doesn't exist"
+expect "{OrderError.too_many_orders}" == "there are more than 1073741824 orders"
+
+test "every graph of four nodes gets a right answer with every two orders" {
+  possible = List.filled_by(16, at => (at / 4, at % 4))
+  each_graph(4, pairs => {
+    for first in possible {
+      for second in possible { _ = judged_fit(4, pairs, [first, second]) }
+    }
+  })
+}
+
+test "any pairs and orders get a right answer" (
+  pairs: List<(FewNode, FewNode)>,
+  orders: List<(FewNode, FewNode)>,
+) {
+  _ = judged_fit(few, plain_pairs(pairs), plain_pairs(orders))
+}
+
+// An order that causes a conflict is taken back, so that later conflicts can be longer.
+test "orders that are added one at a time to real overlaps each get a right answer" (seed: u64) {
+  var rng = random.new(seed), orders = Pairs()
+  size = 5 + rng.below(8)
+  pairs = random_overlaps(edit rng, size)
+  for _ in 0..12 {
+    (a, b) = (rng.below(size), rng.below(size))
+    if a == b or has_link(pairs, a, b) { continue }
+    at = rng.below(orders.size + 1)
+    orders.insert(at, (a, b))
+    if not judged_fit(size, pairs, orders) { _ = orders.remove(at) }
+  }
+}
