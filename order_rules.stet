@@ -14,6 +14,10 @@ pub type Outcome<Node, Timeline> =
   | bare_loop(List<Node>)
   | triple(Triple<Node>)
 
+// How two nodes lie in all the arrangements that fit the pairs and keep the orders. `overlap` means
+// that they're linked or the same node, and `open` that some have it one way and some the other.
+pub type Verdict = overlap | before | after | open
+
 // `unknown_in_order` holds the position of the first order that names a node that doesn't exist.
 // These aren't cases of InputError, since a caller's `match` on that would no longer build.
 pub type OrderError = unknown_in_order(Int) | too_many_orders
@@ -25,4 +29,11 @@ OrderError is Shown {
       :too_many_orders => "there are more than {max_size} orders"
     }
   }
+}
+
+// A question was about a node that doesn't exist.
+pub data UnknownNode {}
+
+UnknownNode is Shown {
+  fn text(self) -> Text { "the question names a node that doesn't exist" }
 }

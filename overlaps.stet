@@ -1,5 +1,6 @@
 // Decides whether a graph of overlaps could come from stretches along one line. It returns such
-// intervals, or a small structure that makes it impossible. It can also keep orders that are known.
+// intervals, or a small structure that makes it impossible. It can also keep orders that are known,
+// and say which are certain.
 
 pub module
 
@@ -22,7 +23,9 @@ pub type InputError = links.InputError
 
 pub type OrderedAnswer = Outcome<Int, Timeline>
 pub type Timeline = timeline.Timeline
+pub type Verdict = order_rules.Verdict
 pub type OrderError = order_rules.OrderError
+pub type UnknownNode = order_rules.UnknownNode
 
 // Gives each of the nodes `0..node_count` an interval, so that two overlap exactly when they're one
 // of the pairs, or else shows why that can't be done. A pair may be in either order or repeated.

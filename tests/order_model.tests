@@ -1,6 +1,8 @@
 // Works out slowly whether any arrangement fits some pairs and keeps some orders, by trying every
 // order in which the nodes could begin. It calls nothing of the package's.
 
+import ../order_rules { Verdict }
+
 // A set of nodes has a bit for each.
 pub type OrderModel { neighbors: List<Int> }
 
@@ -51,4 +53,14 @@ pub fn OrderModel.is_conflict(self, orders: [(Int, Int)], positions: [Int]) -> B
   }
 
   not @can_keep(shown)
+}
+
+// The orders have to be ones that can be kept.
+pub fn OrderModel.verdict(self, orders: [(Int, Int)], a: Int, b: Int) -> Verdict {
+  match (@can_keep(orders + [(a, b)]), @can_keep(orders + [(b, a)])) {
+    (true, true) => :open
+    (true, false) => :before
+    (false, true) => :after
+    (false, false) => :overlap
+  }
 }

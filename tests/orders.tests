@@ -1,7 +1,7 @@
 // Known orders, as a caller sees them.
 
 import random { Rng }
-import ../overlaps { Interval, OrderError, Timeline, arrange, arrange_with_orders }
+import ../overlaps { Interval, OrderError, Timeline, UnknownNode, arrange, arrange_with_orders }
 import ./graphs {
   FewNode, Pairs, chain, each_graph, few, has_link, plain_pairs, random_overlaps, ring, spider,
 }
@@ -50,6 +50,7 @@ const star: Pairs = [(0, 1), (0, 2), (0, 3), (0, 4)]
 test "one order turns a whole chain, so that another can't turn it back" {
   timeline = timeline_of(6, chain(5), [(0, 2), (5, 0)])
   expect ends(timeline.intervals()) == [(1, 1), (1, 2), (2, 3), (3, 4), (4, 4), (0, 0)]
+  expect timeline.verdict(1, 4) == :before and timeline.verdict(4, 5) == :after
   expect arrange_with_orders(6, chain(5), [(0, 2), (5, 0), (4, 2)]) is :conflict([0, 2])
 }
 
@@ -61,10 +62,20 @@ test "a conflict can go round several pieces, and a repeated order goes by its f
 test "nodes under one long one can go in any order" {
   timeline = timeline_of(5, star, [(3, 1), (1, 2)])
   expect ends(timeline.intervals())[0] == (0, 3)
+  expect timeline.verdict(3, 2) == :before and timeline.verdict(4, 1) == :open
+  expect timeline.verdict(0, 4) == :overlap and timeline.verdict(4, 4) == :overlap
+}
+
+test "a question about an unknown node is an error" {
+  (a, b) = each((1, 5), (5, 1), (5, 5), (-1, 0), (0, -1))
+  expect timeline_of(5, star, [(3, 1), (1, 2)]).verdict(a, b) fails UnknownNode {}
 }
 
 test "a chain under a long node moves as one, and turns by itself" {
   pairs = star + [(1, 2), (2, 3)]
+  free = timeline_of(5, pairs, [(4, 1)])
+  expect free.verdict(4, 3) == :before and free.verdict(1, 3) == :open
+
   turned = timeline_of(5, pairs, [(4, 1), (3, 1)])
   expect ends(turned.intervals()) == [(0, 2), (2, 2), (1, 2), (1, 1), (0, 0)]
 }
@@ -119,4 +130,31 @@ test "orders that are added one at a time to real overlaps each get a right answ
     orders.insert(at, (a, b))
     if not judged_fit(size, pairs, orders) { _ = orders.remove(at) }
   }
+}
+
+fn expect_right_verdicts(size: Size, pairs: [(Int, Int)], orders: [(Int, Int)]) {
+  :timeline(timeline) = arrange_with_orders(size, pairs, orders) else return
+  model = OrderModel.new(size, pairs)
+  for a in 0..size {
+    for b in 0..size { expect timeline.verdict(a, b) == model.verdict(orders, a, b) }
+  }
+}
+
+test "every graph of five nodes gets right verdicts, with and without orders" {
+  orders: Pairs = each([], [(1, 0)], [(1, 0), (3, 2)], [(1, 0), (0, 2)])
+  each_graph(5, pairs => expect_right_verdicts(5, pairs, orders))
+}
+
+test "real overlaps with a few orders get right verdicts" (seed: u64) {
+  var rng = random.new(seed), orders = Pairs()
+  size = 6 + rng.below(6)
+  pairs = random_overlaps(edit rng, size)
+  model = OrderModel.new(size, pairs)
+  for _ in 0..rng.below(10) {
+    order = (rng.below(size), rng.below(size))
+    if model.can_keep(orders + [order]) { orders.push(order) }
+  }
+
+  expect judged_fit(size, pairs, orders)
+  expect_right_verdicts(size, pairs, orders)
 }
