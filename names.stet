@@ -31,7 +31,23 @@ pub fn numbered_pairs<Node: Key + Copy>(nodes: [Node], pairs: [(Node, Node)]) ->
   claim if succeeds { is_numbering(nodes, pairs, result) }
   claim if fails InputError(error) { is_right_error_by_name(nodes, pairs, error) }
 
-  // A name that's listed twice is refused, since a pair couldn't say which of the two it means.
+  look_up(numbers_of(nodes), pairs)
+}
+
+// The map has just these names, each with its position.
+pub spec fn are_numbers_of<Node: Key>(nodes: [Node], numbers: Map<Node, Int>) -> Bool {
+  (every at in 0..nodes.size { numbers.get(nodes[at]) == at })
+    and every name, at in numbers { 0 <= at < nodes.size and nodes[at] == name }
+}
+
+// A name that's listed twice is refused, since a pair couldn't say which of the two it means.
+pub fn numbers_of<Node: Key + Copy>(nodes: [Node]) -> Map<Node, Int> {
+  claim succeeds == are_distinct(nodes)
+  claim if succeeds { are_numbers_of(nodes, result) }
+  claim if fails InputError(error) {
+    error is :repeated_node(_) and is_right_error_by_name(nodes, [], error)
+  }
+
   var numbers = Map<Node, Int>()
   for at, node in nodes {
     invariant every i in 0..at { numbers.get(nodes[i]) == i }
@@ -40,9 +56,18 @@ pub fn numbered_pairs<Node: Key + Copy>(nodes: [Node], pairs: [(Node, Node)]) ->
     if numbers.put(node, at) is not none { fail InputError.repeated_node(at) }
   }
 
+  numbers
+}
+
+pub fn look_up<Node: Key + Copy>(
+  numbers: Map<Node, Int>,
+  pairs: [(Node, Node)],
+) -> List<(Int, Int)> {
   var numbered = List<(Int, Int)>()
   for at, (a, b) in pairs {
-    invariant is_numbering(nodes, pairs[..at], numbered)
+    invariant numbered.size == at and every i, pair in numbered {
+      numbers.get(pairs[i].0) == pair.0 and numbers.get(pairs[i].1) == pair.1
+    }
 
     first = numbers.get(a) else fail InputError.unknown_node(at)
     second = numbers.get(b) else fail InputError.unknown_node(at)
@@ -58,13 +83,17 @@ pub fn named_answer<Node: Equal + Copy>(nodes: [Node], take answer: Answer<Int>)
   match take answer {
     :intervals(intervals) => :intervals(intervals)
     :bare_loop(numbers) => :bare_loop(numbers.map(at => nodes[at]))
-    :triple(triple) => :triple(Triple {
-      a: nodes[triple.a],
-      b: nodes[triple.b],
-      c: nodes[triple.c],
-      a_to_b: triple.a_to_b.map(at => nodes[at]),
-      b_to_c: triple.b_to_c.map(at => nodes[at]),
-      c_to_a: triple.c_to_a.map(at => nodes[at]),
-    })
+    :triple(triple) => :triple(named_triple(nodes, triple))
+  }
+}
+
+pub fn named_triple<Node: Copy>(nodes: [Node], triple: Triple<Int>) -> Triple<Node> {
+  Triple {
+    a: nodes[triple.a],
+    b: nodes[triple.b],
+    c: nodes[triple.c],
+    a_to_b: triple.a_to_b.map(at => nodes[at]),
+    b_to_c: triple.b_to_c.map(at => nodes[at]),
+    c_to_a: triple.c_to_a.map(at => nodes[at]),
   }
 }

@@ -10,7 +10,8 @@ import ./named_rules {
   are_distinct, are_known, has_bare_loop_by_name, has_shortest_paths_by_name, is_right_by_name,
   is_right_error_by_name,
 }
-import ./names { answer_carries_over, named_answer, numbered_pairs }
+import ./named_timeline { named_outcome }
+import ./names { answer_carries_over, look_up, named_answer, numbered_pairs, numbers_of }
 import ./order_rules { Outcome }
 import ./orders/timeline { keep_orders }
 import ./rules { are_in_range, has_bare_loop, has_shortest_paths, is_right }
@@ -22,7 +23,9 @@ pub type Triple<Node> = rules.Triple<Node>
 pub type InputError = links.InputError
 
 pub type OrderedAnswer = Outcome<Int, Timeline>
+pub type NamedOrderedAnswer<Node: Key> = Outcome<Node, NamedTimeline<Node>>
 pub type Timeline = timeline.Timeline
+pub type NamedTimeline<Node: Key> = named_timeline.NamedTimeline<Node>
 pub type Verdict = order_rules.Verdict
 pub type OrderError = order_rules.OrderError
 pub type UnknownNode = order_rules.UnknownNode
@@ -88,4 +91,19 @@ pub fn arrange_with_orders(
     :bare_loop(nodes) => :bare_loop(nodes)
     :triple(triple) => :triple(triple)
   }
+}
+
+// Like `arrange_with_orders`, for nodes that have names or other keys.
+pub fn arrange_named_with_orders<Node: Key + Copy>(
+  nodes: [Node],
+  pairs: [(Node, Node)],
+  orders: [(Node, Node)],
+) -> NamedOrderedAnswer<Node> fails InputError | OrderError {
+  numbers = numbers_of(nodes)
+  numbered = look_up(numbers, pairs)
+  numbered_orders = look_up(numbers, orders) catch :unknown_node(at) {
+    fail OrderError.unknown_in_order(at)
+  }
+
+  named_outcome(nodes, numbers, arrange_with_orders(nodes.size, numbered, numbered_orders))
 }

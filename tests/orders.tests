@@ -1,7 +1,10 @@
 // Known orders, as a caller sees them.
 
 import random { Rng }
-import ../overlaps { Interval, OrderError, Timeline, UnknownNode, arrange, arrange_with_orders }
+import ../overlaps {
+  Interval, OrderError, Timeline, UnknownNode, arrange, arrange_named, arrange_named_with_orders,
+  arrange_with_orders,
+}
 import ./graphs {
   FewNode, Pairs, chain, each_graph, few, has_link, plain_pairs, random_overlaps, ring, spider,
 }
@@ -157,4 +160,55 @@ test "real overlaps with a few orders get right verdicts" (seed: u64) {
 
   expect judged_fit(size, pairs, orders)
   expect_right_verdicts(size, pairs, orders)
+}
+
+test "one order says which way time runs" {
+  styles = ["plain", "corded", "glazed"]
+  pairs = [("plain", "corded"), ("corded", "glazed")]
+  expect arrange_named_with_orders(styles, pairs, [("glazed", "plain")]) is :timeline(known)
+    and ends(known.intervals()) == [(1, 1), (0, 1), (0, 0)]
+    and known.verdict("plain", "glazed") == :after
+    and known.verdict("plain", "corded") == :overlap
+
+  :timeline(free) = arrange_named_with_orders(styles, pairs, []) else panic("refused")
+  expect ends(free.intervals()) == [(0, 0), (0, 1), (1, 1)]
+  expect free.verdict("plain", "glazed") == :open
+
+  (a, b) = each(("plain", "Glazed"), ("", "plain"), ("combed", "combed"))
+  expect free.verdict(a, b) fails UnknownNode {}
+}
+
+test "a repeated name is reported first, then a pair's unknown name, and then an order's" {
+  pairs = [("ash", "oak")]
+  orders = [("ash", "elm"), ("ash", "yew"), ("fir", "ash")]
+  expect arrange_named_with_orders(["ash", "elm", "ash"], pairs, orders) fails :repeated_node(2)
+  expect arrange_named_with_orders(["ash", "elm"], pairs, orders) fails :unknown_node(0)
+  expect arrange_named_with_orders(["ash", "elm", "oak"], pairs, orders) fails :unknown_in_order(1)
+}
+
+data Sample { site: Text, number: Int }
+
+test "names of a caller's own type get the answer and the verdicts of their positions" (seed: u64) {
+  var rng = random.new(seed)
+  pairs = each(random_overlaps(edit rng, 7), ring(7), spider(2))
+  orders = List.filled_by(rng.below(4), _ => (rng.below(7), rng.below(7)))
+  names = List.filled_by(7, at => Sample { site: "trench {at % 3}", number: 7 - at })
+  named_pairs = pairs.map(((a, b)) => (names[a], names[b]))
+  named_orders = orders.map(((a, b)) => (names[a], names[b]))
+  match arrange_named_with_orders(names, named_pairs, named_orders) {
+    :timeline(named) => {
+      numbered = timeline_of(7, pairs, orders)
+      expect named.intervals() == numbered.intervals()
+      for a in 0..7 {
+        for b in 0..7 {
+          expect named.verdict(names[a], names[b]) == numbered.verdict(a, b)
+        }
+      }
+    }
+    :conflict(positions) => {
+      expect arrange_with_orders(7, pairs, orders) is :conflict(same) and same == positions
+    }
+    :bare_loop(nodes) => expect arrange_named(names, named_pairs) == :bare_loop(nodes)
+    :triple(triple) => expect arrange_named(names, named_pairs) == :triple(triple)
+  }
 }
