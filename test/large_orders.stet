@@ -1,0 +1,131 @@
+// Runs large inputs with known orders through the built package, checks the answers, and prints how
+// long each took.
+
+import overlaps { Interval, OrderedAnswer, Timeline }
+import random
+
+type Pairs = List<(Int, Int)>
+data Wrong { what: Text }
+
+const size = 500_000
+
+fn check(what: Str, is_right: Bool) {
+  if not is_right { fail Wrong { what } }
+}
+
+fn report(title: Str, start: MonotonicTime) {
+  Console.print("{title}: {(Clock.monotonic() - start).ms()} ms")
+}
+
+fn run(title: Str, count: Size, pairs: [(Int, Int)], orders: [(Int, Int)]) -> OrderedAnswer {
+  start = Clock.monotonic()
+  answer = overlaps.arrange_with_orders(count, pairs, orders)
+  report("{title}, {count} nodes, {pairs.size} pairs, {orders.size} orders", start)
+  answer
+}
+
+// The pairs that overlap, sorted, each with its lower node first.
+fn overlaps_of(intervals: [Interval]) -> Pairs {
+  row = intervals.sorted_indexes((a, b) => a.first < b.first)
+  var pairs = Pairs()
+  for at, a in row {
+    for b in row[at + 1..] {
+      if intervals[b].first > intervals[a].last { break }
+      pairs.push((min(a, b), max(a, b)))
+    }
+  }
+
+  pairs.sorted()
+}
+
+fn run_backward_row() {
+  orders = List.filled_by(size - 1, node => (node + 1, node))
+  :timeline(timeline) = run("row", size, [], orders) else fail Wrong { what: "the row's kind" }
+  expected =
+    List.filled_by(size, node => Interval { first: size - 1 - node, last: size - 1 - node })
+  check("the row", timeline.intervals() == expected and timeline.verdict(0, size - 1) is :after)
+
+  closed = run("circle", size, [], orders + [(0, size - 1)])
+  check("the circle", closed is :conflict(all) and all == List.filled_by(size, at => at))
+
+  names = List.filled_by(size, node => "layer {node}")
+  named_orders = orders.map(((a, b)) => (names[a], names[b]))
+  start = Clock.monotonic()
+  answer = overlaps.arrange_named_with_orders(names, [], named_orders)
+  report("the row by name", start)
+  check("the named row", answer is :timeline(named) and named.intervals() == expected)
+}
+
+// Numbers the intervals at random, and gives true orders between those that are listed within
+// `reach` of each other. Then it adds a false one.
+fn run_site(title: Str, listed: [Interval], reach: Size) {
+  var rng = random.new(1), nodes = List.filled_by(listed.size, node => node)
+  rng.shuffle(edit nodes)
+  var real = copy listed, orders = Pairs()
+  for at, node in nodes { real[node] = listed[at] }
+  while orders.size < size {
+    at = rng.below(nodes.size)
+    (a, b) = (nodes[at], nodes[(at + rng.below(reach)) % nodes.size])
+    if real[a].last < real[b].first { orders.push((a, b)) }
+  }
+
+  pairs = overlaps_of(real)
+  :timeline(timeline) = run(title, real.size, pairs, orders) else fail Wrong { what: title }
+  found = timeline.intervals()
+  check("the overlaps of {title}", overlaps_of(found) == pairs)
+  check("the orders of {title}", orders.all(((a, b)) => found[a].last < found[b].first))
+  check("the verdicts of {title}", orders[..100].all(((a, b)) => timeline.verdict(b, a) is :after))
+
+  answer =
+    run("{title} with a false order", real.size, pairs, orders + [(orders[0].1, orders[0].0)])
+  check("the conflict of {title}", answer is :conflict(positions) and positions.last() == size)
+}
+
+// The even nodes have every order among them many times over, and so do the odd ones.
+fn ask_about_every_two() {
+  var once = Pairs()
+  for b in 0..300 {
+    for a in b % 2..b by 2 { once.push((a, b)) }
+  }
+
+  orders = List.filled_by(size, at => once[at % once.size])
+  :timeline(timeline) = run("two rows", 300, [], orders) else fail Wrong { what: "two rows" }
+  start = Clock.monotonic()
+  for b in 0..300 {
+    for a in 0..b {
+      both = (timeline.verdict(a, b), timeline.verdict(b, a))
+      check(
+        "a verdict",
+        if a % 2 == b % 2 { both is (:before, :after) } else { both is (:open, :open) },
+      )
+    }
+  }
+
+  report("every two of 300 nodes", start)
+}
+
+fn main() {
+  run_backward_row()
+  run_site("band", List.filled_by(size, at => Interval { first: at, last: at + 8 }), size)
+
+  // Short intervals make many small pieces, and a few long ones gather those into larger blocks.
+  var rng = random.new(2)
+  mixed = List.filled_by(size, at => Interval {
+    first: 2 * at,
+    last: 2 * at + rng.below(if rng.chance(0.002) { 16_000 } else { 5 }),
+  })
+
+  run_site("mixed", mixed, 20)
+
+  // Each odd interval covers all before it. Four million pairs can't nest blocks much deeper.
+  nested =
+    List.filled_by(4_000, at => Interval { first: if at % 2 == 0 { at } else { 0 }, last: at })
+  run_site("nested", nested, 4_000)
+
+  // Two long intervals cross, with a third of the points under each and a third under both.
+  points = List.filled_by(size - 2, at => Interval { first: at, last: at })
+  crossing = [Interval { first: 0, last: 2 * size / 3 }, Interval { first: size / 3, last: size }]
+  run_site("crossing", points + crossing, size)
+
+  ask_about_every_two()
+}
