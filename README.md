@@ -57,6 +57,72 @@ seconds for intervals or a loop, and up to 11 seconds for a triple.
 Each node takes about 100 bytes, even if it's in no pair, so memory may run out well before 2^30.
 If your numbers have large gaps, as ids do, pass them to `arrange_named`.
 
+## Known orders, and which orders are certain
+If you know that a ended before b began, give the order `(a, b)` to
+`arrange_with_orders(node_count, pairs, orders)` or `arrange_named_with_orders(nodes, pairs, orders)`.
+This is demo/layers.stet:
+
+```stet
+import local/overlaps
+
+fn report(layers: [(Str, Str)]) {
+  styles = ["plain", "corded", "glazed"]
+  found_together = [("plain", "corded"), ("corded", "glazed")]
+
+  match overlaps.arrange_named_with_orders(styles, found_together, layers) {
+    :timeline(timeline) => {
+      for at, interval in timeline.intervals() {
+        Console.print("{styles[at]}: {interval.first} to {interval.last}")
+      }
+
+      Console.print("plain, compared with glazed: {timeline.verdict("plain", "glazed")}")
+    }
+    :conflict(positions) => Console.print("the orders at {positions} can't all hold")
+    :bare_loop(_) | :triple(_) => Console.print("the pairs alone can't fit")
+  }
+}
+
+fn main() {
+  report([("glazed", "plain")])
+  report([("glazed", "plain"), ("plain", "glazed")])
+}
+```
+```text
+plain: 1 to 1
+corded: 0 to 1
+glazed: 0 to 0
+plain, compared with glazed: after
+the orders at [0, 1] can't all hold
+```
+
+| Answer | What it holds |
+|-|-|
+| `:timeline(timeline)` | `timeline.intervals()` fit the pairs and keep every order. If the intervals that you'd get without orders already keep them, they're just those. |
+| `:conflict(positions)` | The positions in your list, from 0 and ascending, of orders that can't all hold with the pairs. Without any one of them, the rest could. It needn't be the smallest conflict, or the only one. |
+| `:bare_loop(nodes)`, `:triple(triple)` | What you'd get without orders, if the pairs alone can't fit. |
+
+An order may be repeated, and then goes by its first position. One between two linked nodes, or a
+node and itself, is a conflict by itself.
+
+The intervals are still only one arrangement. `timeline.verdict(a, b)` speaks of all those that fit
+the pairs and keep the orders, and you can ask as often as you like. The list of orders may be empty.
+
+| Verdict | What it means |
+|-|-|
+| `:overlap` | They're linked, or the same node. |
+| `:before` | `a` ends before `b` begins in every one. |
+| `:after` | `b` ends before `a` begins in every one. |
+| `:open` | Some have it one way, and some the other. |
+
+These calls can fail with an `InputError` as the others do, or with an `OrderError`. That's
+`:unknown_in_order(i)` if order `i` names a node that doesn't exist, or `:too_many_orders` past 2^30
+of them. A repeated name is reported first, then a pair's unknown node, then an order's, then size.
+A question about a node that doesn't exist fails with `UnknownNode`.
+
+500,000 nodes, four million pairs and 500,000 orders took under 2 seconds, for a timeline or a
+conflict. A question takes time in step with the nodes and orders at most, and asking about every
+two of 300 nodes took 0.2 seconds.
+
 ## If your program has claims
 Your own claims can rely on those of both calls, with names of your own type too. Any claim, even
 one about something else, makes your first release prove the search again. That takes about half a
