@@ -14,7 +14,7 @@ import ./named_timeline { named_outcome }
 import ./names { answer_carries_over, look_up, named_answer, numbered_pairs, numbers_of }
 import ./order_rules { Outcome }
 import ./orders/timeline { keep_orders }
-import ./rules { are_in_range, has_bare_loop, has_shortest_paths, is_right }
+import ./rules { are_in_range, has_bare_loop, has_no_spare_points, has_shortest_paths, is_right }
 import ./search/answers { search }
 
 pub type Answer<Node> = rules.Answer<Node>
@@ -40,6 +40,7 @@ pub fn arrange(node_count: Size, pairs: [(Int, Int)]) -> Answer<Int> fails Input
     (result is :bare_loop(_)) == has_bare_loop(node_count, pairs)
   }
 
+  claim if succeeds and result is :intervals(intervals) { has_no_spare_points(intervals) }
   claim if fails InputError(error) { is_right_error(node_count, pairs, error) }
   claim never panics
   claim terminates

@@ -49,6 +49,26 @@ pub spec fn is_arrangement(node_count: Int, pairs: [(Int, Int)], intervals: [Int
     }
 }
 
+// The points are numbered from 0, and between each and the next, one interval ends and one begins.
+pub spec fn has_no_spare_points(intervals: [Interval]) -> Bool {
+  opaque
+  every interval in intervals {
+    0 <= interval.first <= interval.last
+      and interval.last < 1 << 30
+      and every point in 0..interval.last {
+        one_ends_at(intervals, point) and one_begins_at(intervals, point + 1)
+      }
+  }
+}
+
+pub spec fn one_begins_at(intervals: [Interval], point: Int) -> Bool {
+  any interval in intervals { interval.first == point }
+}
+
+pub spec fn one_ends_at(intervals: [Interval], point: Int) -> Bool {
+  any interval in intervals { interval.last == point }
+}
+
 // Four or more different nodes, of which two are linked exactly when they're next to each other in
 // the list, or are its first and last.
 pub spec fn is_bare_loop(node_count: Int, pairs: [(Int, Int)], nodes: [Int]) -> Bool {

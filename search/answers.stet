@@ -9,7 +9,8 @@ must not panic
 
 import ../links { Links }
 import ../rules {
-  Answer, are_linked, has_bare_loop, has_shortest_paths, is_bare_loop, is_right, overlap,
+  Answer, Interval, are_linked, has_bare_loop, has_no_spare_points, has_shortest_paths,
+  is_bare_loop, is_right, overlap,
 }
 import ./line { line_up }
 import ./loops { find_loop, groups_rule_out_loop }
@@ -23,6 +24,7 @@ pub fn search(given: Links) -> Answer<Int> {
   claim is_right(given.graph.node_count, given.pairs, result)
   claim has_shortest_paths(given.graph.node_count, given.pairs, result)
   claim result is :bare_loop(_) or not has_bare_loop(given.graph.node_count, given.pairs)
+  claim if result is :intervals(intervals) { has_no_spare_points(intervals) }
 
   prove every a in 0..given.graph.node_count {
     every b in 0..given.graph.node_count {
@@ -53,5 +55,17 @@ pub fn search(given: Links) -> Answer<Int> {
     }
   }
 
+  prove every rank, interval in by_rank { intervals[order.nodes[rank]] == interval }
+  proof same_intervals_have_same_points(by_rank, intervals)
   :intervals(intervals)
+}
+
+proof fn same_intervals_have_same_points(these: [Interval], those: [Interval]) {
+  require every interval in these { those.has(interval) }
+  require every interval in those { these.has(interval) }
+  require has_no_spare_points(these)
+  claim has_no_spare_points(those)
+
+  proof unfold has_no_spare_points(these)
+  proof unfold has_no_spare_points(those)
 }

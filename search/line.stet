@@ -4,10 +4,10 @@
 part proofs/order, proofs/runs
 
 import graph { Graph }
-import ../rules { Interval, overlap }
+import ../rules { Interval, has_no_spare_points, one_begins_at, one_ends_at, overlap }
 import ./ends { crosses, lines_up, reach, skips, stands_apart, with_last_at_end }
 import ./fitting { Layout, Span, all_of, fits, is_link, lays_out, shows_fit }
-import ./groups { Groups, holds_row, is_top, members_are_linked }
+import ./groups { Groups, holds_row, is_top, member_outside, members_are_linked }
 import ./partition { Partition, Side }
 import ./pivots { Pivots, is_spread }
 import ./shapes { is_swept, joins }
@@ -20,6 +20,7 @@ internal fn line_up(earlier: Graph) -> List<Interval>? {
   claim terminates
   claim (result is not none) == fits(earlier, all_of(earlier))
   claim if result is some(intervals) { is_line(earlier, intervals) }
+  claim if result is some(intervals) { has_no_spare_points(intervals) }
 
   groups = Groups.new(earlier)
   order = order_of(groups, proof_only(earlier))
@@ -39,6 +40,7 @@ internal fn line_up(earlier: Graph) -> List<Interval>? {
   }
 
   proof runs_make_line(earlier, groups, order, intervals)
+  proof runs_leave_no_spare_points(earlier, groups, order, intervals)
   proof shows_fit(
     earlier,
     all_of(earlier),

@@ -86,3 +86,26 @@ pub proof fn members_are_linked(earlier: Graph, groups: Groups, group: Int, low:
   require is_swept(earlier), groups.are_of(earlier), groups.has(group, low), groups.has(group, high)
   claim if low < high { joins(earlier, high, low) }
 }
+
+// No group is part of another.
+pub spec fn member_outside(earlier: Graph, groups: Groups, group: Int, other: Int) -> Int {
+  opaque
+
+  require is_swept(earlier), groups.are_of(earlier)
+  require 0 <= group < groups.count, 0 <= other < groups.count, group != other
+  claim 0 <= result < earlier.node_count
+    and groups.has(group, result)
+    and not groups.has(other, result)
+
+  proof unfold groups.are_of(earlier)
+
+  top = groups.top(group)
+  prove groups.has(group, top)
+  if not groups.has(other, top) { return top }
+
+  prove top < groups.top(other) and joins(earlier, groups.top(other), top)
+  prove is_top(earlier, top) and not holds_row(earlier, groups.top(other), top)
+  range_list(0, top)
+      .find_where(rank => joins(earlier, top, rank) and not joins(earlier, groups.top(other), rank))
+    else 0
+}

@@ -52,3 +52,28 @@ proof fn runs_make_line(earlier: Graph, groups: Groups, order: Partition, interv
     }
   }
 }
+
+// Of two groups side by side, each has a member that the other lacks.
+proof fn runs_leave_no_spare_points(
+  earlier: Graph,
+  groups: Groups,
+  order: Partition,
+  intervals: [Interval],
+) {
+  require is_swept(earlier), groups.are_of(earlier), intervals.size == earlier.node_count
+  require every rank, span in intervals { is_run(groups, order, rank, span) }
+  claim has_no_spare_points(intervals)
+
+  proof unfold has_no_spare_points(intervals)
+
+  if intervals.size == 0 { return }
+  prove is_run(groups, order, 0, intervals[0])
+  prove every point in 0..groups.count - 1 {
+    one_ends_at(intervals, point) and one_begins_at(intervals, point + 1)
+  } by {
+    left: Int = order.items[point]
+    right: Int = order.items[point + 1]
+    prove intervals[member_outside(earlier, groups, left, right)].last == point
+    prove intervals[member_outside(earlier, groups, right, left)].first == point + 1
+  }
+}
