@@ -37,3 +37,22 @@ pub data UnknownNode {}
 UnknownNode is Shown {
   fn text(self) -> Text { "the question names a node that doesn't exist" }
 }
+
+// The positions ascend, and each is the first that its order has in the list.
+pub spec fn are_first_positions<Node: Exact + Equal>(
+  orders: [(Node, Node)],
+  positions: [Int],
+) -> Bool {
+  (every j in 0..positions.size {
+    every i in 0..j { positions[i] < positions[j] }
+  })
+    and every at in positions {
+      0 <= at < orders.size and every sooner in 0..at { orders[sooner] != orders[at] }
+    }
+}
+
+pub spec fn picked<Node: Exact>(orders: [(Node, Node)], positions: [Int]) -> [(Node, Node)] {
+  require every at in positions { 0 <= at < orders.size }
+
+  positions.map(at => orders[at])
+}

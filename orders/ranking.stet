@@ -1,8 +1,22 @@
 // Puts numbered items in a row so that each edge (a, b) has a before b, or finds edges that go
 // round in a circle. The graph library can do both, but claims nothing of the circle that it finds.
 
+part proofs/ranking
+
+import ../order_rules { are_first_positions, picked }
+import ../rules { are_in_range }
+
 // `ranks` has each item's position in `row`, and `earlier` the items that an edge puts before it.
-pub type Ranking { pub readonly ranks: List<Int>, row: List<Int>, earlier: List<List<Int>> }
+pub type Ranking {
+  pub readonly ranks: List<Int>,
+  row: List<Int>,
+  earlier: List<List<Int>>,
+  pub readonly edges: ProofOnly<List<(Int, Int)>>,
+}
+  claim @row.size == @ranks.size, @earlier.size == @ranks.size
+  claim every item, at in @ranks { 0 <= at < @row.size and @row[at] == item }
+  claim every at, item in @row { 0 <= item < @ranks.size and @ranks[item] == at }
+  claim lists_edges(@earlier, @edges), keeps_edges(@ranks, @edges)
 
 // A circle holds the positions of its edges, ascending. A repeated edge goes by its first position.
 pub type Ranked = ranking(Ranking) | circle(List<Int>)
@@ -14,14 +28,29 @@ const on_path = -1
 // Each item in turn is ranked as soon as all that must come before it are, which a depth-first
 // search sees to. So items keep their order as far as the edges let them.
 internal fn rank(size: Size, edges: [(Int, Int)]) -> Ranked {
+  proved require are_in_range(size, edges), size <= 1 << 48
+  claim never panics
+  claim terminates
+  claim if result is :ranking(found) { found.ranks.size == size and found.edges == edges }
+  claim if result is :circle(positions) { is_circle(size, edges, positions) }
+
   earlier = earlier_of(size, edges)
   var ranks = List.filled(size, unseen), row = List<Int>()
   var path = List<Int>(), passed = List.filled(size, 0)
   for start in 0..size {
+    invariant path.is_empty(),
+      is_underway(earlier, ranks, row, passed),
+      is_climb(earlier, ranks, path)
+    invariant every item in 0..start { ranks[item] >= 0 }
+
     if ranks[start] != unseen { continue }
     ranks[start] = on_path
     path.push(start)
     while not path.is_empty() {
+      invariant is_underway(earlier, ranks, row, passed), is_climb(earlier, ranks, path)
+      invariant every item in 0..=start { ranks[item] != unseen }
+      decreases (ranks.count(at => at == unseen), path.size, edges_left(earlier, passed, path))
+
       item = path[path.size - 1]
       if passed[item] == earlier[item].size {
         ranks[item] = row.size
@@ -42,16 +71,32 @@ internal fn rank(size: Size, edges: [(Int, Int)]) -> Ranked {
     }
   }
 
-  :ranking(Ranking { ranks, row, earlier })
+  proof inverses_have_one_size(ranks, row)
+  :ranking(Ranking { ranks, row, earlier, edges: proof_only(edges) })
 }
 
 // Repeats are dropped, since every question would pay for them again.
 fn earlier_of(size: Size, edges: [(Int, Int)]) -> List<List<Int>> {
+  proved require are_in_range(size, edges)
+  claim never panics
+  claim result.size == size, lists_edges(result, edges)
+
   var earlier = List.filled(size, List<Int>())
-  for (from, to) in edges { earlier[to].push(from) }
-  for edit items in earlier {
-    items.sort()
-    items.dedup()
+  for at, (from, to) in edges {
+    invariant earlier.size == size, lists_edges(earlier, edges[..at])
+
+    earlier[to].push(from)
+  }
+
+  spec listed = earlier
+  for item in 0..size {
+    invariant earlier.size == size
+    invariant every to, items in earlier {
+      every from: Int { items.has(from) == listed[to].has(from) }
+    }
+
+    earlier[item].sort()
+    earlier[item].dedup()
   }
 
   earlier
@@ -60,6 +105,11 @@ fn earlier_of(size: Size, edges: [(Int, Int)]) -> List<List<Int>> {
 // The positions of the edges that lead to each of these items from the next, and to the last from
 // the first.
 fn edges_around(size: Size, edges: [(Int, Int)], items: [Int]) -> List<Int> {
+  proved require are_in_range(size, edges), is_round(size, items)
+  proved require every at in 0..items.size { edges.has(step(items, at)) }
+  claim never panics
+  claim is_circle(size, edges, result)
+
   var wanted = List<Int?>.filled(size, none)
   for at, item in items {
     wanted[item] = items[if at + 1 < items.size { at + 1 } else { 0 }]
@@ -67,25 +117,81 @@ fn edges_around(size: Size, edges: [(Int, Int)], items: [Int]) -> List<Int> {
 
   var positions = List<Int>()
   for at, (from, to) in edges {
+    invariant wanted.size == size, are_first_positions(edges[..at], positions)
+    invariant every item, source in wanted { source is none or items.has(item) }
+    invariant every position in positions { is_step(items, edges[position]) }
+    invariant every i, item in items {
+      if wanted[item] is some(source) {
+        source == step(items, i).0 and not edges[..at].has(step(items, i))
+      } else {
+        is_picked(edges, positions, step(items, i))
+      }
+    }
+
     if wanted[to] != from { continue }
     wanted[to] = none
     positions.push(at)
   }
 
+  proof steps_make_circle(size, edges, items, positions)
   positions
 }
 
 // Whether a chain of edges leads from one item to another. It can only pass those ranked between.
 internal fn Ranking.leads(self, from: Int, to: Int) -> Bool {
+  proved require 0 <= from < @ranks.size, 0 <= to < @ranks.size, from != to
+  claim never panics
+  claim result == not can_rank(@ranks.size, @edges + [(to, from)])
+
+  proof shows_ranking(@ranks, @edges + [(to, from)])
   if @ranks[from] >= @ranks[to] { return false }
 
   var is_reached = List.filled(@ranks.size, false)
   is_reached[to] = true
   for at in reverse @ranks[from] + 1..@ranks[to] + 1 {
+    invariant is_reached.size == @ranks.size, is_reached[to], not is_reached[from]
+    invariant every item, flag in is_reached {
+      if flag and item != to { must_precede(@ranks.size, @edges, item, to) }
+    }
+
+    invariant every edge in @edges {
+      if is_reached[edge.1] and @ranks[edge.1] >= at { is_reached[edge.0] }
+    }
+
     if not is_reached[@row[at]] { continue }
-    for item in @earlier[@row[at]] { is_reached[item] = true }
+    prove every item in @earlier[@row[at]] { must_precede(@ranks.size, @edges, item, to) } by {
+      chain_grows(@ranks.size, @edges, item, @row[at], to)
+    }
+
+    mark(@earlier[@row[at]], edit is_reached)
+    proof chain_rules_out(@ranks.size, @edges, from, to)
     if is_reached[from] { return true }
   }
 
+  proof reached_can_go_first(@ranks, @edges, is_reached, from, to)
   false
+}
+
+fn mark(items: [Int], edit flags: [Bool]) {
+  proved require every item in items { 0 <= item < flags.size }
+  claim never panics
+  claim every item, flag in flags { flag == ((old flags)[item] or items.has(item)) }
+
+  for item in items { flags[item] = true }
+}
+
+pub spec fn keeps_edges(ranks: [Int], edges: [(Int, Int)]) -> Bool {
+  are_in_range(ranks.size, edges) and every edge in edges { ranks[edge.0] < ranks[edge.1] }
+}
+
+pub spec fn can_rank(size: Int, edges: [(Int, Int)]) -> Bool {
+  opaque
+  any ranks: List<Int> { ranks.size == size and keeps_edges(ranks, edges) }
+}
+
+// These edges can't all be kept, but without any one of them the rest can.
+pub spec fn is_circle(size: Int, edges: [(Int, Int)], positions: [Int]) -> Bool {
+  are_first_positions(edges, positions)
+    and not can_rank(size, picked(edges, positions))
+    and every i in 0..positions.size { can_rank(size, picked(edges, positions).without(i)) }
 }
