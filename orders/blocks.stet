@@ -3,38 +3,100 @@
 // run forward or backward, and those of any other can go in any order. Every arrangement comes from
 // one such choice for each block. The usual name is a PQ-tree (Booth and Lueker, 1976).
 
+part proofs/blocks
+
 import ../rules { Interval }
-import ./gaps { Gaps }
+import ./gaps { Gaps, can_turn, is_cut, lie_within }
 
 // `skip` is a block around this one, by which a climb can pass many parents at once.
 pub data Block { first: Int, last: Int, is_rigid: Bool, parent: Int, skip: Int, depth: Int }
 
 // Block 0 is the whole line, and is its own parent. Each block is followed by those inside it, from
 // left to right. `of_point` has the number of the block that's just that point.
-pub type Blocks { pub readonly all: List<Block>, pub readonly of_point: List<Int> }
+pub type Blocks {
+  pub readonly all: List<Block>,
+  pub readonly of_point: List<Int>,
+  pub readonly intervals: ProofOnly<List<Interval>>,
+}
+  claim lie_within(@intervals, @of_point.size), @of_point.size <= 1 << 30
+  claim is_tree(@all, @of_point.size),
+    are_nested(@all),
+    are_blocks_of(@intervals, @all),
+    are_points(@all, @of_point)
 
 internal fn Blocks.new(intervals: [Interval]) -> Blocks {
+  proved require lie_within(intervals, 1 << 30)
+  claim never panics
+  claim terminates
+  claim result.intervals == intervals
+  claim result.of_point.size == 1 or any each in intervals { each.last == result.of_point.size - 1 }
+
   last = intervals.map(interval => interval.last).max() else 0
   gaps = Gaps.new(intervals, last + 1)
   is_rigid = gaps.next_cut(0, last, 0) == last
   var all: List<Block> = [Block { first: 0, last, is_rigid, parent: 0, skip: 0, depth: 0 }]
   var of_point = List<Int>()
   for point in 0..last + 1 {
-    var around = all.size - 1
-    while all[around].last < point { around = all[around].parent }
+    invariant is_tree(all, last + 1), are_nested(all), are_blocks_of(intervals, all)
+    invariant of_point.size == point, are_points(all, of_point)
+    invariant if point == 0 { all.size == 1 } else { of_point[point - 1] == all.size - 1 }
+
+    var around = lowest_around(all, point, proof_only(intervals))
     while all[around].first < all[around].last {
-      all.push(child_from(gaps, all, around, point))
+      invariant is_tree(all, last + 1), are_nested(all), are_blocks_of(intervals, all)
+      invariant are_points(all, of_point), awaits_child(intervals, all, around, point)
+      decreases all[around].last - all[around].first
+
+      child = child_from(gaps, all, around, point)
+      proof child_keeps_shape(intervals, all, child)
+      all.push(child)
       around = all.size - 1
     }
 
     of_point.push(around)
   }
 
-  Blocks { all, of_point }
+  Blocks { all, of_point, intervals: proof_only(intervals) }
+}
+
+// The smallest block so far that has the next point.
+fn lowest_around(all: [Block], point: Int, intervals: ProofOnly<List<Interval>>) -> Int {
+  proved require all.size > 0, is_tree(all, all[0].last + 1), 0 <= point <= all[0].last
+  proved require are_nested(all), are_blocks_of(intervals, all)
+  proved require if point == 0 { all.size == 1 } else { all[all.size - 1].last == point - 1 }
+  claim never panics
+  claim terminates
+  claim awaits_child(intervals, all, result, point)
+
+  proof unfold are_nested(all)
+  var around = all.size - 1
+  proof block_fits(intervals, all, around)
+  while all[around].last < point {
+    invariant 0 <= around < all.size, all[around].first <= point <= all[around].last + 1
+    invariant all[around].first < point or around == all.size - 1
+    invariant every later in around + 1..all.size { all[later].last < point }
+    invariant all[around].last < point or may_begin_child(intervals, all[around], point)
+    decreases around
+
+    proof block_fits(intervals, all, around)
+    around = all[around].parent
+  }
+
+  around
 }
 
 // The child of a block that begins at `first`.
 fn child_from(gaps: Gaps, all: [Block], parent: Int, first: Int) -> Block {
+  proved require is_tree(all, gaps.point_count()), are_blocks_of(gaps.intervals, all)
+  proved require awaits_child(gaps.intervals, all, parent, first),
+    all[parent].first < all[parent].last
+  claim never panics
+  claim result.first == first, result.parent == parent, hangs_from(all, all.size, result)
+  claim result.last - result.first < all[parent].last - all[parent].first
+  claim is_block(gaps.intervals, result), is_child(gaps.intervals, all[parent], result)
+
+  proof block_fits(gaps.intervals, all, parent)
+
   around = all[parent]
   last = if around.is_rigid {
     gaps.longest_turn(first, if first == around.first { around.last - 1 } else { around.last })
@@ -57,6 +119,13 @@ pub fn Block.has(self, point: Int) -> Bool { @first <= point <= @last }
 // the first child comes before the second. In a rigid block they're always its two outermost ones,
 // so that all orders which settle its direction speak of the same two.
 internal fn Blocks.deciding(self, from: Int, to: Int) -> (Int, Int) {
+  proved require @are_two_points(from, to)
+  claim never panics
+  claim terminates
+  claim result.0 == @decider(from, to), result.1 == @decider(to, from)
+
+  proof sides_are_siblings(self, from, to)
+
   side = @side(from, to)
   around = @all[@all[side].parent]
   if not around.is_rigid { return (side, @side(to, from)) }
@@ -68,11 +137,52 @@ internal fn Blocks.deciding(self, from: Int, to: Int) -> (Int, Int) {
 
 // The largest block that has `point` and not `other`.
 internal fn Blocks.side(self, point: Int, other: Int) -> Int {
+  proved require @are_two_points(point, other)
+  claim never panics
+  claim terminates
+  claim result == @side_of(point, other)
+
   var at = @of_point[point]
   while not @all[@all[at].parent].has(other) {
+    invariant 0 <= at < @all.size, @all[at].has(point), not @all[at].has(other)
+    decreases at
+
     block = @all[at]
     at = if @all[block.skip].has(other) { block.parent } else { block.skip }
   }
 
+  proof side_is_unique(self, point, other, at)
   at
+}
+
+pub spec fn Blocks.are_two_points(self, a: Int, b: Int) -> Bool {
+  0 <= a < @of_point.size and 0 <= b < @of_point.size and a != b
+}
+
+pub spec fn Blocks.side_of(self, point: Int, other: Int) -> Int {
+  opaque
+
+  claim if @are_two_points(point, other) { is_side(@all, point, other, result) }
+
+  prove if @are_two_points(point, other) {
+    @all[@of_point[point]].has(point) and not @all[@of_point[point]].has(other)
+  }
+
+  @all.find_where(block => block.has(point) and not block.has(other)) else 0
+}
+
+// The one of the two deciding blocks that stands for `point`.
+pub spec fn Blocks.decider(self, point: Int, other: Int) -> Int {
+  opaque
+
+  claim if @are_two_points(point, other) { 0 < result < @all.size }
+
+  if not @are_two_points(point, other) { return 0 }
+  around = @all[@all[@side_of(point, other)].parent]
+  if not around.is_rigid { return @side_of(point, other) }
+  if point < other {
+    @side_of(around.first, around.last)
+  } else {
+    @side_of(around.last, around.first)
+  }
 }
