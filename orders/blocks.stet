@@ -3,10 +3,10 @@
 // run forward or backward, and those of any other can go in any order. Every arrangement comes from
 // one such choice for each block. The usual name is a PQ-tree (Booth and Lueker, 1976).
 
-part proofs/blocks
+part proofs/blocks, proofs/deciders
 
 import ../rules { Interval }
-import ./gaps { Gaps, can_turn, is_cut, lie_within }
+import ./gaps { Gaps, can_turn, crosses, is_cut, lie_within }
 
 // `skip` is a block around this one, by which a climb can pass many parents at once.
 pub data Block { first: Int, last: Int, is_rigid: Bool, parent: Int, skip: Int, depth: Int }

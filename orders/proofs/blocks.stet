@@ -55,7 +55,7 @@ spec fn is_block(intervals: [Interval], block: Block) -> Bool {
     and block.is_rigid == is_uncut(intervals, block, block)
 }
 
-// A rigid block's child is as long as it can be, and any other's runs up to the next cut.
+// A rigid block's child is as long as it can be, and any other's runs from one cut to the next.
 spec fn is_child(intervals: [Interval], around: Block, child: Block) -> Bool {
   if around.is_rigid {
     every last in child.last + 1..=around.last {
@@ -65,6 +65,7 @@ spec fn is_child(intervals: [Interval], around: Block, child: Block) -> Bool {
     }
   } else {
     is_uncut(intervals, around, child)
+      and is_cut(intervals, around.first, around.last, child.first)
       and is_cut(intervals, around.first, around.last, child.last + 1)
   }
 }
@@ -131,6 +132,7 @@ pub proof fn sides_are_siblings(blocks: Blocks, a: Int, b: Int) {
   spec of_a = blocks.side_of(a, b)
   spec of_b = blocks.side_of(b, a)
   claim blocks.all[of_a].parent == blocks.all[of_b].parent, (of_a < of_b) == (a < b)
+  claim blocks.all[min(of_a, of_b)].last < blocks.all[max(of_a, of_b)].first
 
   proof unfold are_nested(blocks.all)
 }
