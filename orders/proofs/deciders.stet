@@ -166,3 +166,13 @@ pub proof fn interval_shares_deciders(blocks: Blocks, each: Interval, point: Int
   proof unfold blocks.decider(each.first, other)
   proof unfold blocks.decider(other, each.first)
 }
+
+pub proof fn deciders_differ(blocks: Blocks, a: Int, b: Int) {
+  require blocks.are_two_points(a, b)
+  claim blocks.decider(a, b) != blocks.decider(b, a)
+
+  proof unfold blocks.decider(a, b)
+  proof unfold blocks.decider(b, a)
+
+  sides_are_siblings(blocks, a, b)
+}
