@@ -12,9 +12,12 @@ import ./named_rules {
 }
 import ./named_timeline { named_outcome }
 import ./names { answer_carries_over, look_up, named_answer, numbered_pairs, numbers_of }
-import ./order_rules { Outcome }
+import ./order_rules { Outcome, is_conflict, is_right_order_error, keeps_orders }
 import ./orders/timeline { keep_orders }
-import ./rules { are_in_range, has_bare_loop, has_no_spare_points, has_shortest_paths, is_right }
+import ./rules {
+  are_in_range, has_bare_loop, has_no_spare_points, has_shortest_paths, is_bare_loop, is_right,
+  is_triple,
+}
 import ./search/answers { search }
 
 pub type Answer<Node> = rules.Answer<Node>
@@ -83,12 +86,45 @@ pub fn arrange_with_orders(
   pairs: [(Int, Int)],
   orders: [(Int, Int)],
 ) -> OrderedAnswer fails InputError | OrderError {
+  claim succeeds
+    == (are_in_range(node_count, pairs)
+      and are_in_range(node_count, orders)
+      and max(node_count, max(pairs.size, orders.size)) <= max_size)
+  claim if succeeds {
+    match result {
+      :timeline(found) => found.is_for(node_count, pairs, orders)
+      :conflict(positions) => is_conflict(node_count, pairs, orders, positions)
+      :bare_loop(nodes) => is_bare_loop(node_count, pairs, nodes)
+      :triple(triple) => is_triple(node_count, pairs, triple)
+    }
+  }
+
+  // The answer is that of `arrange`, unless that's intervals which break an order.
+  claim if succeeds and arrange(node_count, pairs) returns plain {
+    match plain {
+      :intervals(intervals) => if keeps_orders(intervals, orders) {
+        result is :timeline(found) and found.intervals() == intervals
+      }
+      :bare_loop(nodes) => result is :bare_loop(same) and same == nodes
+      :triple(triple) => result is :triple(same) and same == triple
+    }
+  }
+
+  claim if fails InputError(error) {
+    is_right_error(node_count, pairs, error)
+      and if error is :too_large { are_in_range(node_count, orders) }
+  }
+
+  claim if fails OrderError(error) { is_right_order_error(node_count, pairs, orders, error) }
+  claim never panics
+  claim terminates
+
   if find_stray(node_count, pairs) is some(at) { fail InputError.unknown_node(at) }
   if find_stray(node_count, orders) is some(at) { fail OrderError.unknown_in_order(at) }
   if orders.size > max_size { fail OrderError.too_many_orders }
 
   match arrange(node_count, pairs) {
-    :intervals(found) => keep_orders(found, orders)
+    :intervals(found) => keep_orders(found, proof_only(pairs), orders)
     :bare_loop(nodes) => :bare_loop(nodes)
     :triple(triple) => :triple(triple)
   }

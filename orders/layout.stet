@@ -1,6 +1,6 @@
 // Moves the blocks of a line into a chosen order.
 
-part proofs/layout
+part proofs/layout, proofs/witness
 
 import ../rules { Interval, overlap }
 import ./blocks {
@@ -28,7 +28,7 @@ fn key_of(blocks: Blocks, ranks: [Int], at: Int) -> Int {
   proved require ranks.size == blocks.all.size, 0 <= at < ranks.size
   claim never panics
   claim terminates
-  claim is_key(blocks, ranks, at, result)
+  claim result == key_for(blocks, ranks, at)
 
   around = blocks.all[blocks.all[at].parent]
   if around.first == around.last or not around.is_rigid { return ranks[at] }

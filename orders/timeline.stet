@@ -3,11 +3,19 @@
 
 // As in search/, a function with a `proved require` is `internal` and not `pub`.
 
-import ../order_rules { Outcome, UnknownNode, Verdict }
-import ../rules { Interval }
-import ./blocks { Blocks }
-import ./layout { lay_out }
-import ./ranking { Ranking, rank }
+part proofs/timeline
+
+import ../order_rules {
+  Outcome, UnknownNode, Verdict, can_keep, is_always_before, is_conflict, is_right_verdict,
+  is_solution, keeps_orders, picked,
+}
+import ../rules {
+  Interval, are_in_range, are_linked, has_no_spare_points, is_arrangement, one_begins_at,
+  one_ends_at, overlap,
+}
+import ./blocks { Blocks, deciders_decide, deciders_differ, keeps_runs, stays_whole }
+import ./layout { is_laid_out, is_ranked_before, lay_out, layout_for }
+import ./ranking { Ranking, can_rank, is_circle, keeps_edges, rank, shows_ranking }
 
 // Intervals that fit some pairs and keep some orders. `found` is the arrangement of the pairs
 // alone, whose points the blocks are made of.
@@ -16,7 +24,12 @@ pub type Timeline {
   found: List<Interval>,
   blocks: Blocks,
   ranking: Ranking,
+  pub readonly pairs: ProofOnly<List<(Int, Int)>>,
+  pub readonly orders: ProofOnly<List<(Int, Int)>>,
 }
+  claim is_solution(@placed.size, @pairs, @orders, @placed), @found.size == @placed.size
+  claim @blocks.intervals == @found, are_blocks_for(@pairs, @blocks)
+  claim @ranking.ranks.size == @blocks.all.size, are_edges_of(@blocks, @orders, @ranking.edges)
 
 // An interval for each node, in the nodes' order.
 pub fn Timeline.intervals(self) -> [Interval] { @placed }
@@ -24,30 +37,77 @@ pub fn Timeline.intervals(self) -> [Interval] { @placed }
 // Says whether `a` is before `b`, or after it, in every arrangement that fits the pairs and keeps
 // the orders. It takes time in step with the nodes and orders at most.
 pub fn Timeline.verdict(self, a: Int, b: Int) -> Verdict fails UnknownNode {
+  spec node_count = @intervals().size
+  claim succeeds == (0 <= a < node_count and 0 <= b < node_count)
+  claim if succeeds { is_right_verdict(node_count, @pairs, @orders, a, b, result) }
+  claim never panics
+  claim terminates
+
   if not (0 <= a < @found.size and 0 <= b < @found.size) { fail UnknownNode {} }
+  proof timeline_rules_out(self, a, b)
+  proof timeline_rules_out(self, b, a)
   if not are_apart(@found[a], @found[b]) { return :overlap }
 
   (from, to) = edge_of(@blocks, @found[a], @found[b])
+  proof certain_if_led(self, a, b, from, to)
+  proof certain_if_led(self, b, a, to, from)
   if @ranking.leads(from, to) { :before } else if @ranking.leads(to, from) { :after } else { :open }
 }
 
 // `found` has to be what `arrange` gave for the pairs.
-pub fn keep_orders(take found: List<Interval>, orders: [(Int, Int)]) -> Outcome<Int, Timeline> {
+pub fn keep_orders(
+  take found: List<Interval>,
+  pairs: ProofOnly<List<(Int, Int)>>,
+  orders: [(Int, Int)],
+) -> Outcome<Int, Timeline> {
+  proved require is_arrangement(found.size, pairs, found), has_no_spare_points(found)
+  proved require are_in_range(found.size, orders)
+  claim never panics
+  claim terminates
+  claim match result {
+    :timeline(timeline) => timeline.is_for((old found).size, pairs, orders)
+      and if keeps_orders(old found, orders) { timeline.intervals() == old found }
+    :conflict(positions) => is_conflict((old found).size, pairs, orders, positions)
+    :bare_loop(_) | :triple(_) => false
+  }
+
+  proof unfold has_no_spare_points(found)
   blocks = Blocks.new(found)
+  prove are_blocks_for(pairs, blocks)
   edges = orders.map(((a, b)) => edge_of(blocks, found[a], found[b]))
+  prove are_edges_of(blocks, orders, edges)
   ranking = match rank(blocks.all.size, edges) {
     :ranking(ranking) => ranking
-    :circle(positions) => return :conflict(positions)
+    :circle(positions) => {
+      proof circle_is_conflict(blocks, pairs, orders, edges, positions)
+      return :conflict(positions)
+    }
   }
 
   are_kept = orders.all(((a, b)) => found[a].last < found[b].first)
   placed = if are_kept { copy found } else { lay_out(found, blocks, ranking.ranks) }
-  :timeline(Timeline { placed, found, blocks, ranking })
+  proof layout_is_solution(blocks, pairs, orders, edges, ranking.ranks, placed)
+  :timeline(Timeline { placed, found, blocks, ranking, pairs, orders: proof_only(orders) })
 }
 
 // An order between intervals that overlap puts block 0 before itself, which is a circle of one.
 fn edge_of(blocks: Blocks, a: Interval, b: Interval) -> (Int, Int) {
+  proved require blocks.intervals.has(a), blocks.intervals.has(b)
+  claim never panics
+  claim terminates
+  claim is_edge_of(blocks, a, b, result)
+
   if are_apart(a, b) { blocks.deciding(a.first, b.first) } else { (0, 0) }
 }
 
 fn are_apart(a: Interval, b: Interval) -> Bool { a.last < b.first or b.last < a.first }
+
+// Its intervals fit these pairs and keep these orders, and its verdicts speak of just those.
+pub spec fn Timeline.is_for(
+  self,
+  node_count: Int,
+  pairs: [(Int, Int)],
+  orders: [(Int, Int)],
+) -> Bool {
+  is_solution(node_count, pairs, orders, @intervals()) and @pairs == pairs and @orders == orders
+}

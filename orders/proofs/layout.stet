@@ -20,14 +20,14 @@ spec fn share(blocks: Blocks, parent: Int, at: Int) -> Int {
   if is_child_of(blocks, parent, at) { width(blocks, at) } else { 0 }
 }
 
-spec fn is_key(blocks: Blocks, ranks: [Int], at: Int, key: Int) -> Bool {
+spec fn key_for(blocks: Blocks, ranks: [Int], at: Int) -> Int {
   require ranks.size == blocks.all.size, 0 <= at < ranks.size
 
   around = blocks.all[blocks.all[at].parent]
-  if around.first == around.last or not around.is_rigid { return key == ranks[at] }
+  if around.first == around.last or not around.is_rigid { return ranks[at] }
   front = blocks.side_of(around.first, around.last)
   back = blocks.side_of(around.last, around.first)
-  key == if ranks[back] < ranks[front] { -at } else { at }
+  if ranks[back] < ranks[front] { -at } else { at }
 }
 
 spec fn stay_inside(blocks: Blocks, offsets: [Int]) -> Bool {
@@ -189,7 +189,7 @@ proof fn keys_follow_ranks(
   places: [Int],
 ) {
   require ranks.size == blocks.all.size, keys.size == ranks.size
-  require every at, key in keys { is_key(blocks, ranks, at, key) }
+  require every at, key in keys { key == key_for(blocks, ranks, at) }
   require follow_keys(blocks, keys, offsets), follow_offsets(blocks, offsets, places)
   claim follow_ranks(blocks, ranks, places)
 
@@ -207,7 +207,7 @@ proof fn sides_follow_deciders(blocks: Blocks, ranks: [Int], keys: [Int], a: Int
   require ranks.size == blocks.all.size,
     keys.size == ranks.size,
     is_ranked_before(blocks, ranks, a, b)
-  require every at, key in keys { is_key(blocks, ranks, at, key) }
+  require every at, key in keys { key == key_for(blocks, ranks, at) }
   claim are_siblings(blocks, blocks.side_of(a, b), blocks.side_of(b, a))
   claim goes_first(keys, blocks.side_of(a, b), blocks.side_of(b, a))
 
