@@ -2,6 +2,7 @@
 // names and pairs, and not of the numbers that the search gives them.
 
 import ./links { InputError, max_size }
+import ./order_rules { OrderError }
 import ./rules { Answer, Interval, Triple, are_linked, avoids, avoids_between_ends, overlap }
 
 pub spec fn are_distinct<Node: Equal>(nodes: [Node]) -> Bool {
@@ -30,6 +31,21 @@ pub spec fn is_right_error_by_name<Node: Equal>(
       and not (nodes.has(pairs[at].0) and nodes.has(pairs[at].1))
     :too_large =>
       are_distinct(nodes) and are_known(nodes, pairs) and max(nodes.size, pairs.size) > max_size
+  }
+}
+
+// An order's unknown name is reported after those faults, and before any size.
+pub spec fn is_right_order_error_by_name<Node: Equal>(
+  nodes: [Node],
+  pairs: [(Node, Node)],
+  orders: [(Node, Node)],
+  error: OrderError,
+) -> Bool {
+  are_distinct(nodes) and are_known(nodes, pairs) and match error {
+    :unknown_in_order(at) => 0 <= at < orders.size
+      and are_known(nodes, orders[..at])
+      and not (nodes.has(orders[at].0) and nodes.has(orders[at].1))
+    :too_many_orders => are_known(nodes, orders) and orders.size > max_size
   }
 }
 

@@ -8,10 +8,13 @@ import ./checks { check_answer }
 import ./links { Links, find_stray, is_right_error, max_size }
 import ./named_rules {
   are_distinct, are_known, has_bare_loop_by_name, has_shortest_paths_by_name, is_right_by_name,
-  is_right_error_by_name,
+  is_right_error_by_name, is_bare_loop_by_name, is_right_order_error_by_name, is_triple_by_name,
 }
-import ./named_timeline { named_outcome }
-import ./names { answer_carries_over, look_up, named_answer, numbered_pairs, numbers_of }
+import ./named_timeline { evidence_carries_over, named_outcome }
+import ./names {
+  answer_carries_over, by_position, look_up, named_answer, numbered_pairs, numbering_is_by_position,
+  numbers_of,
+}
 import ./order_rules { Outcome, is_conflict, is_right_order_error, keeps_orders }
 import ./orders/timeline { keep_orders }
 import ./rules {
@@ -136,11 +139,41 @@ pub fn arrange_named_with_orders<Node: Key + Copy>(
   pairs: [(Node, Node)],
   orders: [(Node, Node)],
 ) -> NamedOrderedAnswer<Node> fails InputError | OrderError {
+  claim succeeds
+    == (are_distinct(nodes)
+      and are_known(nodes, pairs)
+      and are_known(nodes, orders)
+      and max(nodes.size, max(pairs.size, orders.size)) <= max_size)
+  claim if succeeds {
+    match result {
+      :timeline(found) => found.is_for(nodes, pairs, orders)
+      :conflict(positions) =>
+        is_conflict(nodes.size, by_position(nodes, pairs), by_position(nodes, orders), positions)
+      :bare_loop(names) => is_bare_loop_by_name(nodes, pairs, names)
+      :triple(triple) => is_triple_by_name(nodes, pairs, triple)
+    }
+  }
+
+  claim if fails InputError(error) {
+    is_right_error_by_name(nodes, pairs, error)
+      and if error is :too_large { are_known(nodes, orders) }
+  }
+
+  claim if fails OrderError(error) { is_right_order_error_by_name(nodes, pairs, orders, error) }
+  claim never panics
+  claim terminates
+
   numbers = numbers_of(nodes)
   numbered = look_up(numbers, pairs)
   numbered_orders = look_up(numbers, orders) catch :unknown_node(at) {
     fail OrderError.unknown_in_order(at)
   }
 
-  named_outcome(nodes, numbers, arrange_with_orders(nodes.size, numbered, numbered_orders))
+  proof numbering_is_by_position(nodes, pairs, numbered)
+  proof numbering_is_by_position(nodes, orders, numbered_orders)
+  outcome = arrange_with_orders(nodes.size, numbered, numbered_orders)
+  spec by_number = outcome
+  named = named_outcome(nodes, numbers, outcome)
+  proof evidence_carries_over(nodes, pairs, numbered, by_number, named)
+  named
 }

@@ -1,14 +1,19 @@
 // This file is only here for its proofs, which show that a refusal is a real one. The definitions
 // in rules.stet say what evidence looks like, and these say that it rules out every arrangement.
 
-part proofs/kinds, proofs/named
+part proofs/kinds, proofs/named, proofs/orders
 
 import ./named_rules {
   are_distinct, are_known, has_bare_loop_by_name, is_right_by_name, is_arrangement_by_name,
   is_bare_loop_by_name, is_triple_by_name,
 }
-import ./names { is_numbering, links_match, position }
-import ./overlaps { arrange, arrange_named }
+import ./names { by_position, is_numbering, links_match, position }
+import ./order_rules {
+  can_keep, is_always_before, is_conflict, is_right_verdict, is_solution, picked,
+}
+import ./overlaps {
+  Verdict, arrange, arrange_named, arrange_named_with_orders, arrange_with_orders,
+}
 import ./rules {
   Answer, Interval, Triple, are_linked, avoids, has_bare_loop, is_right, is_arrangement,
   is_bare_loop, is_path, is_triple, overlap,

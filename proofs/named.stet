@@ -42,12 +42,6 @@ pub fn arrange_real_named_overlaps<Node: Key + Copy>(
   answer
 }
 
-spec fn by_position<Node: Equal>(nodes: [Node], pairs: [(Node, Node)]) -> [(Int, Int)] {
-  claim if are_known(nodes, pairs) { is_numbering(nodes, pairs, result) }
-
-  pairs.map(pair => (position(nodes, pair.0), position(nodes, pair.1)))
-}
-
 proof fn named_loop_rules_out<Node: Equal>(
   nodes: [Node],
   pairs: [(Node, Node)],

@@ -8,6 +8,21 @@ pub spec fn position<Node: Equal>(nodes: [Node], name: Node) -> Int {
   nodes.find(name) else 0
 }
 
+pub spec fn by_position<Node: Equal>(nodes: [Node], pairs: [(Node, Node)]) -> [(Int, Int)] {
+  claim if are_known(nodes, pairs) { is_numbering(nodes, pairs, result) }
+
+  pairs.map(pair => (position(nodes, pair.0), position(nodes, pair.1)))
+}
+
+pub proof fn numbering_is_by_position<Node: Equal>(
+  nodes: [Node],
+  pairs: [(Node, Node)],
+  numbered: [(Int, Int)],
+) {
+  require are_distinct(nodes), is_numbering(nodes, pairs, numbered)
+  claim numbered == by_position(nodes, pairs)
+}
+
 pub proof fn links_match<Node: Equal>(
   nodes: [Node],
   pairs: [(Node, Node)],
@@ -22,12 +37,12 @@ pub proof fn links_match<Node: Equal>(
 }
 
 // Each name stands for the number in the same place.
-spec fn are_named<Node: Equal>(nodes: [Node], numbers: [Int], names: [Node]) -> Bool {
+pub spec fn are_named<Node: Equal>(nodes: [Node], numbers: [Int], names: [Node]) -> Bool {
   names.size == numbers.size
     and every at, number in numbers { 0 <= number < nodes.size and names[at] == nodes[number] }
 }
 
-proof fn loop_carries_over<Node: Equal>(
+pub proof fn loop_carries_over<Node: Equal>(
   nodes: [Node],
   pairs: [(Node, Node)],
   numbered: [(Int, Int)],
@@ -115,10 +130,33 @@ spec fn is_translation<Node: Equal>(
   match answer {
     :intervals(intervals) => named is :intervals(same) and same == intervals
     :bare_loop(numbers) => named is :bare_loop(names) and are_named(nodes, numbers, names)
-    :triple(triple) => named is :triple(by_name)
-      and are_named(nodes, [triple.a, triple.b, triple.c], [by_name.a, by_name.b, by_name.c])
-      and are_named(nodes, triple.a_to_b, by_name.a_to_b)
-      and are_named(nodes, triple.b_to_c, by_name.b_to_c)
-      and are_named(nodes, triple.c_to_a, by_name.c_to_a)
+    :triple(triple) => named is :triple(by_name) and is_named_triple(nodes, triple, by_name)
   }
+}
+
+pub spec fn is_named_triple<Node: Equal>(
+  nodes: [Node],
+  triple: Triple<Int>,
+  by_name: Triple<Node>,
+) -> Bool {
+  are_named(nodes, [triple.a, triple.b, triple.c], [by_name.a, by_name.b, by_name.c])
+    and are_named(nodes, triple.a_to_b, by_name.a_to_b)
+    and are_named(nodes, triple.b_to_c, by_name.b_to_c)
+    and are_named(nodes, triple.c_to_a, by_name.c_to_a)
+}
+
+pub proof fn triple_carries_over<Node: Equal>(
+  nodes: [Node],
+  pairs: [(Node, Node)],
+  numbered: [(Int, Int)],
+  triple: Triple<Int>,
+  by_name: Triple<Node>,
+) {
+  require are_distinct(nodes), is_numbering(nodes, pairs, numbered)
+  require is_named_triple(nodes, triple, by_name), is_triple(nodes.size, numbered, triple)
+  claim is_triple_by_name(nodes, pairs, by_name)
+
+  path_carries_over(nodes, pairs, numbered, triple.a_to_b, by_name.a_to_b, triple.c)
+  path_carries_over(nodes, pairs, numbered, triple.b_to_c, by_name.b_to_c, triple.a)
+  path_carries_over(nodes, pairs, numbered, triple.c_to_a, by_name.c_to_a, triple.b)
 }

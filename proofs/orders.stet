@@ -1,0 +1,132 @@
+// Shows that true orders are never refused, and that a verdict never goes against the true history.
+
+part of proved
+
+// The pairs and the orders came from the `real` intervals, whatever those were.
+pub fn ask_of_real_history(
+  real: [Interval],
+  pairs: [(Int, Int)],
+  orders: [(Int, Int)],
+  a: Int,
+  b: Int,
+) -> Verdict? {
+  proved require is_solution(real.size, pairs, orders, real)
+  claim if succeeds {
+    result is some(verdict) and is_true_of(real[a], real[b], verdict)
+  }
+
+  match arrange_with_orders(real.size, pairs, orders) {
+    :timeline(timeline) => {
+      verdict = timeline.verdict(a, b)
+      proof verdict_is_true(real, pairs, orders, a, b, verdict)
+      return verdict
+    }
+    :conflict(positions) => {
+      proof conflict_rules_out(pairs, orders, positions, real)
+    }
+    :bare_loop(nodes) => {
+      proof loop_rules_out(real.size, pairs, nodes, real)
+    }
+    :triple(triple) => {
+      proof triple_rules_out(real.size, pairs, triple, real)
+    }
+  }
+
+  none
+}
+
+pub fn ask_of_real_named_history<Node: Key + Copy>(
+  nodes: [Node],
+  real: [Interval],
+  pairs: [(Node, Node)],
+  orders: [(Node, Node)],
+  a: Node,
+  b: Node,
+) -> Verdict? {
+  claim if succeeds
+      and is_solution(nodes.size, by_position(nodes, pairs), by_position(nodes, orders), real) {
+    result is some(verdict)
+      and is_true_of(real[position(nodes, a)], real[position(nodes, b)], verdict)
+  }
+
+  spec numbered = by_position(nodes, pairs)
+  spec numbered_orders = by_position(nodes, orders)
+  answer = arrange_named_with_orders(nodes, pairs, orders)
+  proof links_match(nodes, pairs, numbered)
+  prove if is_arrangement(nodes.size, numbered, real) { is_arrangement_by_name(nodes, pairs, real) }
+  match answer {
+    :timeline(timeline) => {
+      verdict = timeline.verdict(a, b)
+      if real.size == nodes.size {
+        proof verdict_is_true(
+          real,
+          numbered,
+          numbered_orders,
+          position(nodes, a),
+          position(nodes, b),
+          verdict,
+        )
+      }
+
+      return verdict
+    }
+    :conflict(positions) => {
+      proof conflict_rules_out(numbered, numbered_orders, positions, real)
+    }
+    :bare_loop(names) => {
+      proof named_loop_rules_out(nodes, pairs, names, real)
+    }
+    :triple(triple) => {
+      proof named_triple_rules_out(nodes, pairs, triple, real)
+    }
+  }
+
+  none
+}
+
+// A generic function is only proved for the types that the package gives it.
+pub fn ask_with_each_type_of_name(number: Int, text: Text, borrowed: Str) {
+  _ = ask_of_real_named_history<Int>([], [], [], [], number, number)
+  _ = ask_of_real_named_history<Text>([], [], [], [], text, text)
+  _ = ask_of_real_named_history<Str>([], [], [], [], borrowed, borrowed)
+}
+
+spec fn is_true_of(a: Interval, b: Interval, verdict: Verdict) -> Bool {
+  match verdict {
+    :overlap => overlap(a, b)
+    :before => a.last < b.first
+    :after => b.last < a.first
+    :open => not overlap(a, b)
+  }
+}
+
+proof fn verdict_is_true(
+  real: [Interval],
+  pairs: [(Int, Int)],
+  orders: [(Int, Int)],
+  a: Int,
+  b: Int,
+  verdict: Verdict,
+) {
+  require real.size <= 1 << 48, 0 <= a < real.size, 0 <= b < real.size
+  require is_right_verdict(real.size, pairs, orders, a, b, verdict)
+  claim if is_solution(real.size, pairs, orders, real) { is_true_of(real[a], real[b], verdict) }
+
+  proof unfold is_always_before(real.size, pairs, orders, a, b)
+  proof unfold is_always_before(real.size, pairs, orders, b, a)
+}
+
+proof fn conflict_rules_out(
+  pairs: [(Int, Int)],
+  orders: [(Int, Int)],
+  positions: [Int],
+  real: [Interval],
+) {
+  require real.size <= 1 << 48
+  claim not (is_conflict(real.size, pairs, orders, positions)
+    and is_solution(real.size, pairs, orders, real))
+
+  if not is_conflict(real.size, pairs, orders, positions) { return }
+  proof unfold can_keep(real.size, pairs, picked(orders, positions))
+  prove not is_solution(real.size, pairs, picked(orders, positions), real)
+}
