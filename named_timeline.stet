@@ -9,16 +9,16 @@ import ./order_rules { Outcome, UnknownNode, Verdict, is_right_verdict }
 import ./orders/timeline { Timeline }
 import ./rules { Interval, is_bare_loop, is_triple }
 
-// A Timeline whose nodes have names or other keys.
+// A Timeline whose nodes have names or other keys. It has no claim of its own, which each caller's
+// release would have to prove again for its type of names.
 pub type NamedTimeline<Node: Key> { numbered: Timeline, numbers: Map<Node, Int> }
-  claim every _, at in @numbers { 0 <= at < @numbered.intervals().size }
 
 // An interval for each node, in the order that the names were listed.
 pub fn NamedTimeline.intervals(self) -> [Interval] { @numbered.intervals() }
 
 // Like `Timeline.verdict`.
 pub fn NamedTimeline.verdict(self, a: Node, b: Node) -> Verdict fails UnknownNode {
-  claim succeeds == (@numbers.has(a) and @numbers.has(b))
+  claim succeeds == (@knows(a) and @knows(b))
   claim if succeeds {
     is_right_verdict(
       @intervals().size,
@@ -38,14 +38,12 @@ pub fn NamedTimeline.verdict(self, a: Node, b: Node) -> Verdict fails UnknownNod
   @numbered.verdict(first, second)
 }
 
-internal fn named_outcome<Node: Key + Copy>(
+pub fn named_outcome<Node: Key + Copy>(
   nodes: [Node],
   take numbers: Map<Node, Int>,
   take outcome: Outcome<Int, Timeline>,
 ) -> Outcome<Node, NamedTimeline<Node>> {
-  proved require are_numbers_of(nodes, numbers)
-  proved require if outcome is :timeline(timeline) { timeline.intervals().size == nodes.size }
-  claim is_translation(nodes, old outcome, result)
+  claim if are_numbers_of(nodes, old numbers) { is_translation(nodes, old outcome, result) }
 
   match take outcome {
     :timeline(numbered) => :timeline(NamedTimeline { numbered, numbers })
@@ -53,6 +51,10 @@ internal fn named_outcome<Node: Key + Copy>(
     :bare_loop(around) => :bare_loop(around.map(at => nodes[at]))
     :triple(triple) => :triple(named_triple(nodes, triple))
   }
+}
+
+pub spec fn NamedTimeline.knows(self, name: Node) -> Bool {
+  @numbers.get(name) is some(at) and 0 <= at < @intervals().size
 }
 
 // With each name taken as its position, this is a timeline for these pairs and orders.

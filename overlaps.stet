@@ -5,6 +5,7 @@
 pub module
 
 import ./checks { check_answer }
+import ./fitted { Fitted }
 import ./links { Links, find_stray, is_right_error, max_size }
 import ./named_rules {
   are_distinct, are_known, has_bare_loop_by_name, has_shortest_paths_by_name, is_right_by_name,
@@ -127,7 +128,7 @@ pub fn arrange_with_orders(
   if orders.size > max_size { fail OrderError.too_many_orders }
 
   match arrange(node_count, pairs) {
-    :intervals(found) => keep_orders(found, proof_only(pairs), orders)
+    :intervals(found) => keep_orders(Fitted.new(found, pairs, orders))
     :bare_loop(nodes) => :bare_loop(nodes)
     :triple(triple) => :triple(triple)
   }

@@ -164,10 +164,8 @@ pub spec fn Blocks.side_of(self, point: Int, other: Int) -> Int {
 
   claim if @are_two_points(point, other) { is_side(@all, point, other, result) }
 
-  prove if @are_two_points(point, other) {
-    @all[@of_point[point]].has(point) and not @all[@of_point[point]].has(other)
-  }
-
+  if not @are_two_points(point, other) { return 0 }
+  prove @all[@of_point[point]].has(point) and not @all[@of_point[point]].has(other)
   @all.find_where(block => block.has(point) and not block.has(other)) else 0
 }
 

@@ -5,6 +5,7 @@
 
 part proofs/timeline
 
+import ../fitted { Fitted }
 import ../order_rules {
   Outcome, UnknownNode, Verdict, can_keep, is_always_before, is_conflict, is_right_verdict,
   is_solution, keeps_orders, picked,
@@ -54,23 +55,19 @@ pub fn Timeline.verdict(self, a: Int, b: Int) -> Verdict fails UnknownNode {
   if @ranking.leads(from, to) { :before } else if @ranking.leads(to, from) { :after } else { :open }
 }
 
-// `found` has to be what `arrange` gave for the pairs.
-pub fn keep_orders(
-  take found: List<Interval>,
-  pairs: ProofOnly<List<(Int, Int)>>,
-  orders: [(Int, Int)],
-) -> Outcome<Int, Timeline> {
-  proved require is_arrangement(found.size, pairs, found), has_no_spare_points(found)
-  proved require are_in_range(found.size, orders)
+pub fn keep_orders(given: Fitted) -> Outcome<Int, Timeline> {
   claim never panics
   claim terminates
   claim match result {
-    :timeline(timeline) => timeline.is_for((old found).size, pairs, orders)
-      and if keeps_orders(old found, orders) { timeline.intervals() == old found }
-    :conflict(positions) => is_conflict((old found).size, pairs, orders, positions)
+    :timeline(timeline) => timeline.is_for(given.intervals.size, given.pairs, given.orders)
+      and if keeps_orders(given.intervals, given.orders) { timeline.intervals() == given.intervals }
+    :conflict(positions) => is_conflict(given.intervals.size, given.pairs, given.orders, positions)
     :bare_loop(_) | :triple(_) => false
   }
 
+  found = given.intervals
+  orders = given.orders
+  spec pairs = given.pairs
   proof unfold has_no_spare_points(found)
   blocks = Blocks.new(found)
   prove are_blocks_for(pairs, blocks)
@@ -87,7 +84,14 @@ pub fn keep_orders(
   are_kept = orders.all(((a, b)) => found[a].last < found[b].first)
   placed = if are_kept { copy found } else { lay_out(found, blocks, ranking.ranks) }
   proof layout_is_solution(blocks, pairs, orders, edges, ranking.ranks, placed)
-  :timeline(Timeline { placed, found, blocks, ranking, pairs, orders: proof_only(orders) })
+  :timeline(Timeline {
+    placed,
+    found,
+    blocks,
+    ranking,
+    pairs: proof_only(pairs),
+    orders: proof_only(orders),
+  })
 }
 
 // An order between intervals that overlap puts block 0 before itself, which is a circle of one.

@@ -29,6 +29,42 @@ END
 stet release
 test "$(out/main)" = "$(printf '0 to 0\n0 to 0')"
 
+# These matches have no `else`, so a new case of Answer or InputError would stop them from building.
+cat > src/main.stet <<'END'
+must only panic explicitly
+
+import local/overlaps
+
+data Sample { site: Text, number: Int? }
+
+fn kind(count: Size) -> Str {
+  answer = overlaps.arrange(count, [(0, 1)]) catch error {
+    return match error {
+      :unknown_node(_) | :repeated_node(_) | :too_large => "error"
+    }
+  }
+
+  match answer {
+    :intervals(_) => "intervals"
+    :bare_loop(_) | :triple(_) => "refusal"
+  }
+}
+
+fn main() {
+  a = Sample { site: "trench", number: 1 }
+  b = Sample { site: "trench", number: none }
+  if overlaps.arrange_named_with_orders([a, b], [], [(b, a)]) is :timeline(timeline) {
+    Console.print("{kind(1)} {kind(2)} {timeline.verdict(a, b)}")
+  }
+}
+END
+
+stet release
+test "$(out/main)" = "error intervals after"
+
+# With no claims of their own, neither program should have had to prove the search again.
+test ! -e proofs/found
+
 # Any claim makes a release prove part of the search, even one that isn't about the package.
 cat > src/main.stet <<'END'
 import local/overlaps
