@@ -4,7 +4,7 @@ part proofs/groups
 
 import graph { Graph }
 import ./columns { Columns, has_sorted_rows }
-import ./shapes { add_row, is_finished, is_rising, is_swept, joins }
+import ./shapes { add_row, is_finished, is_rising, is_swept, joins, leads_back }
 import ./sweep { parent }
 
 // Groups are numbered in the order that the sweep completed them.

@@ -97,15 +97,49 @@ pub spec fn member_outside(earlier: Graph, groups: Groups, group: Int, other: In
     and groups.has(group, result)
     and not groups.has(other, result)
 
-  proof unfold groups.are_of(earlier)
-
   top = groups.top(group)
-  prove groups.has(group, top)
+  proof group_is_row_of_top(earlier, groups, group, top)
+  proof group_is_row_of_top(earlier, groups, other, top)
   if not groups.has(other, top) { return top }
 
-  prove top < groups.top(other) and joins(earlier, groups.top(other), top)
-  prove is_top(earlier, top) and not holds_row(earlier, groups.top(other), top)
+  proof tops_differ(earlier, groups, group, other)
+  rank = rank_outside_row(earlier, top, groups.top(other))
+  proof group_is_row_of_top(earlier, groups, group, rank)
+  proof group_is_row_of_top(earlier, groups, other, rank)
+  rank
+}
+
+proof fn group_is_row_of_top(earlier: Graph, groups: Groups, group: Int, rank: Int) {
+  require groups.are_of(earlier), 0 <= group < groups.count
+
+  spec top = groups.top(group)
+  claim 0 <= top < earlier.node_count, is_top(earlier, top)
+  claim if 0 <= rank < earlier.node_count {
+    groups.has(group, rank) == (rank == top or joins(earlier, top, rank))
+  }
+
+  proof unfold groups.are_of(earlier)
+}
+
+proof fn tops_differ(earlier: Graph, groups: Groups, a: Int, b: Int) {
+  require groups.are_of(earlier), 0 <= a < groups.count, 0 <= b < groups.count, a != b
+  claim groups.top(a) != groups.top(b)
+
+  proof unfold groups.are_of(earlier)
+}
+
+spec fn rank_outside_row(earlier: Graph, top: Int, later: Int) -> Int {
+  opaque
+
+  require leads_back(earlier), is_top(earlier, top), joins(earlier, later, top)
+  claim 0 <= result < top
+    and top < later
+    and joins(earlier, top, result)
+    and not joins(earlier, later, result)
+
+  prove 0 <= top < later and not holds_row(earlier, later, top)
+
   range_list(0, top)
-      .find_where(rank => joins(earlier, top, rank) and not joins(earlier, groups.top(other), rank))
+      .find_where(rank => joins(earlier, top, rank) and not joins(earlier, later, rank))
     else 0
 }
