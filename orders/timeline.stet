@@ -1,7 +1,8 @@
 // Rearranges intervals to keep some known orders. Each order comes down to an edge between two
 // blocks, and the orders can all hold exactly when their edges go round no circle.
 
-// As in search/, a function with a `proved require` is `internal` and not `pub`.
+// As in search/, this covers the folder, and a function with a `proved require` isn't `pub`.
+must not panic
 
 part proofs/timeline
 
