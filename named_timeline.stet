@@ -99,6 +99,7 @@ pub proof fn evidence_carries_over<Node: Key>(
   claim if named is :triple(triple) { is_triple_by_name(nodes, pairs, triple) }
 
   if outcome is :bare_loop(around) and named is :bare_loop(names) {
+    // Each kind of evidence carries over as it does without orders.
     loop_carries_over(nodes, pairs, numbered, around, names)
   }
 

@@ -7,10 +7,8 @@ import ./named_rules {
   are_distinct, are_known, has_bare_loop_by_name, is_right_by_name, is_arrangement_by_name,
   is_bare_loop_by_name, is_triple_by_name,
 }
-import ./names { by_position, is_numbering, links_match, position }
-import ./order_rules {
-  can_keep, is_always_before, is_conflict, is_right_verdict, is_solution, picked,
-}
+import ./names { by_position, links_match, position }
+import ./order_rules { is_conflict, is_solution }
 import ./overlaps {
   Verdict, arrange, arrange_named, arrange_named_with_orders, arrange_with_orders,
 }

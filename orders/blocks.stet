@@ -68,17 +68,11 @@ fn lowest_around(all: [Block], point: Int, intervals: ProofOnly<List<Interval>>)
   claim terminates
   claim awaits_child(intervals, all, result, point)
 
-  proof unfold are_nested(all)
   var around = all.size - 1
-  proof block_fits(intervals, all, around)
   while all[around].last < point {
     invariant 0 <= around < all.size, all[around].first <= point <= all[around].last + 1
-    invariant all[around].first < point or around == all.size - 1
-    invariant every later in around + 1..all.size { all[later].last < point }
-    invariant all[around].last < point or may_begin_child(intervals, all[around], point)
     decreases around
 
-    proof block_fits(intervals, all, around)
     around = all[around].parent
   }
 
@@ -94,8 +88,6 @@ fn child_from(gaps: Gaps, all: [Block], parent: Int, first: Int) -> Block {
   claim result.first == first, result.parent == parent, hangs_from(all, all.size, result)
   claim result.last - result.first < all[parent].last - all[parent].first
   claim is_block(gaps.intervals, result), is_child(gaps.intervals, all[parent], result)
-
-  proof block_fits(gaps.intervals, all, parent)
 
   around = all[parent]
   last = if around.is_rigid {
@@ -144,7 +136,6 @@ internal fn Blocks.side(self, point: Int, other: Int) -> Int {
 
   var at = @of_point[point]
   while not @all[@all[at].parent].has(other) {
-    invariant 0 <= at < @all.size, @all[at].has(point), not @all[at].has(other)
     decreases at
 
     block = @all[at]

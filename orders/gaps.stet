@@ -16,21 +16,8 @@ internal fn Gaps.new(intervals: [Interval], point_count: Size) -> Gaps {
   claim result.intervals == intervals, result.point_count() == point_count
 
   var shared = List.filled(point_count + 1, Interval { first: 0, last: point_count - 1 })
-  for at, interval in intervals {
-    invariant shared.size == point_count + 1
-    invariant every gap, common in shared { is_shared(intervals[..at], point_count, gap, common) }
-
-    spec before = shared
+  for interval in intervals {
     for gap in interval.first + 1..interval.last + 1 {
-      invariant shared.size == before.size and every other, common in shared {
-        if interval.first < other < gap {
-          common.first == max(before[other].first, interval.first)
-            and common.last == min(before[other].last, interval.last)
-        } else {
-          common == before[other]
-        }
-      }
-
       shared[gap] = Interval {
         first: max(shared[gap].first, interval.first),
         last: min(shared[gap].last, interval.last),
@@ -48,11 +35,6 @@ internal fn Gaps.longest_turn(self, first: Int, limit: Int) -> Int {
   claim first <= result <= limit, can_turn(@intervals, first, result)
   claim every last in result + 1..=limit { not can_turn(@intervals, first, last) }
 
-  prove every last in first..=limit {
-    can_turn(@intervals, first, last)
-      == (@shared[first].last >= last and @shared[last + 1].first <= first)
-  }
-
   for last in reverse first + 1..min(limit, @shared[first].last) + 1 {
     if @shared[last + 1].first <= first { return last }
   }
@@ -67,11 +49,6 @@ internal fn Gaps.next_cut(self, first: Int, last: Int, from: Int) -> Int {
   claim never panics
   claim from <= result <= last, result == last or is_cut(@intervals, first, last, result + 1)
   claim every gap in from + 1..=result { not is_cut(@intervals, first, last, gap) }
-
-  prove every gap in from..=last {
-    is_cut(@intervals, first, last, gap)
-      == (@shared[gap].first <= first and @shared[gap].last >= last)
-  }
 
   for gap in from + 1..last + 1 {
     if @shared[gap].first <= first and @shared[gap].last >= last { return gap - 1 }

@@ -3,9 +3,7 @@
 part proofs/layout, proofs/witness
 
 import ../rules { Interval, overlap }
-import ./blocks {
-  Blocks, are_nested, deciders_differ, interval_shares_deciders, sides_are_siblings,
-}
+import ./blocks { Blocks, deciders_differ, interval_shares_deciders, sides_are_siblings }
 
 // The arrangement in which, of any two deciding blocks, the one of lower rank comes first.
 internal fn lay_out(intervals: [Interval], blocks: Blocks, ranks: [Int]) -> List<Interval> {
@@ -115,8 +113,6 @@ fn moved(interval: Interval, places: [Int]) -> Interval {
 
   var first = places[interval.first], last = first
   for point in interval.first + 1..interval.last + 1 {
-    invariant is_span(places, interval.first, point - 1, first, last)
-
     first = min(first, places[point])
     last = max(last, places[point])
   }

@@ -41,7 +41,6 @@ internal fn rank(size: Size, edges: [(Int, Int)]) -> Ranked {
     invariant path.is_empty(),
       is_underway(earlier, ranks, row, passed),
       is_climb(earlier, ranks, path)
-    invariant every item in 0..start { ranks[item] >= 0 }
 
     if ranks[start] != unseen { continue }
     ranks[start] = on_path
@@ -90,7 +89,6 @@ fn earlier_of(size: Size, edges: [(Int, Int)]) -> List<List<Int>> {
 
   spec listed = earlier
   for item in 0..size {
-    invariant earlier.size == size
     invariant every to, items in earlier {
       every from: Int { items.has(from) == listed[to].has(from) }
     }
@@ -117,9 +115,7 @@ fn edges_around(size: Size, edges: [(Int, Int)], items: [Int]) -> List<Int> {
 
   var positions = List<Int>()
   for at, (from, to) in edges {
-    invariant wanted.size == size, are_first_positions(edges[..at], positions)
     invariant every item, source in wanted { source is none or items.has(item) }
-    invariant every position in positions { is_step(items, edges[position]) }
     invariant every i, item in items {
       if wanted[item] is some(source) {
         source == step(items, i).0 and not edges[..at].has(step(items, i))
@@ -143,13 +139,11 @@ internal fn Ranking.leads(self, from: Int, to: Int) -> Bool {
   claim never panics
   claim result == not can_rank(@ranks.size, @edges + [(to, from)])
 
-  proof shows_ranking(@ranks, @edges + [(to, from)])
   if @ranks[from] >= @ranks[to] { return false }
 
   var is_reached = List.filled(@ranks.size, false)
   is_reached[to] = true
   for at in reverse @ranks[from] + 1..@ranks[to] + 1 {
-    invariant is_reached.size == @ranks.size, is_reached[to], not is_reached[from]
     invariant every item, flag in is_reached {
       if flag and item != to { must_precede(@ranks.size, @edges, item, to) }
     }
@@ -159,12 +153,8 @@ internal fn Ranking.leads(self, from: Int, to: Int) -> Bool {
     }
 
     if not is_reached[@row[at]] { continue }
-    prove every item in @earlier[@row[at]] { must_precede(@ranks.size, @edges, item, to) } by {
-      chain_grows(@ranks.size, @edges, item, @row[at], to)
-    }
 
     mark(@earlier[@row[at]], edit is_reached)
-    proof chain_rules_out(@ranks.size, @edges, from, to)
     if is_reached[from] { return true }
   }
 

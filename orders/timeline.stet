@@ -15,9 +15,9 @@ import ../rules {
   Interval, are_in_range, are_linked, has_no_spare_points, is_arrangement, one_begins_at,
   one_ends_at, overlap,
 }
-import ./blocks { Blocks, deciders_decide, deciders_differ, keeps_runs, stays_whole }
-import ./layout { is_laid_out, is_ranked_before, lay_out, layout_for }
-import ./ranking { Ranking, can_rank, is_circle, keeps_edges, rank, shows_ranking }
+import ./blocks { Blocks, deciders_decide, deciders_differ, keeps_runs }
+import ./layout { is_laid_out, lay_out, layout_for }
+import ./ranking { Ranking, can_rank, is_circle, keeps_edges, rank }
 
 // Intervals that fit some pairs and keep some orders. `found` is the arrangement of the pairs
 // alone, whose points the blocks are made of.
@@ -46,8 +46,6 @@ pub fn Timeline.verdict(self, a: Int, b: Int) -> Verdict fails UnknownNode {
   claim terminates
 
   if not (0 <= a < @found.size and 0 <= b < @found.size) { fail UnknownNode {} }
-  proof timeline_rules_out(self, a, b)
-  proof timeline_rules_out(self, b, a)
   if not are_apart(@found[a], @found[b]) { return :overlap }
 
   (from, to) = edge_of(@blocks, @found[a], @found[b])

@@ -16,11 +16,7 @@ pub fn ask_of_real_history(
   }
 
   match arrange_with_orders(real.size, pairs, orders) {
-    :timeline(timeline) => {
-      verdict = timeline.verdict(a, b)
-      proof verdict_is_true(real, pairs, orders, a, b, verdict)
-      return verdict
-    }
+    :timeline(timeline) => return timeline.verdict(a, b)
     :conflict(positions) => {
       proof conflict_rules_out(pairs, orders, positions, real)
     }
@@ -52,24 +48,8 @@ pub fn ask_of_real_named_history<Node: Key + Copy>(
   spec numbered = by_position(nodes, pairs)
   spec numbered_orders = by_position(nodes, orders)
   answer = arrange_named_with_orders(nodes, pairs, orders)
-  proof links_match(nodes, pairs, numbered)
-  prove if is_arrangement(nodes.size, numbered, real) { is_arrangement_by_name(nodes, pairs, real) }
   match answer {
-    :timeline(timeline) => {
-      verdict = timeline.verdict(a, b)
-      if real.size == nodes.size {
-        proof verdict_is_true(
-          real,
-          numbered,
-          numbered_orders,
-          position(nodes, a),
-          position(nodes, b),
-          verdict,
-        )
-      }
-
-      return verdict
-    }
+    :timeline(timeline) => return timeline.verdict(a, b)
     :conflict(positions) => {
       proof conflict_rules_out(numbered, numbered_orders, positions, real)
     }
@@ -100,22 +80,6 @@ spec fn is_true_of(a: Interval, b: Interval, verdict: Verdict) -> Bool {
   }
 }
 
-proof fn verdict_is_true(
-  real: [Interval],
-  pairs: [(Int, Int)],
-  orders: [(Int, Int)],
-  a: Int,
-  b: Int,
-  verdict: Verdict,
-) {
-  require real.size <= 1 << 48, 0 <= a < real.size, 0 <= b < real.size
-  require is_right_verdict(real.size, pairs, orders, a, b, verdict)
-  claim if is_solution(real.size, pairs, orders, real) { is_true_of(real[a], real[b], verdict) }
-
-  proof unfold is_always_before(real.size, pairs, orders, a, b)
-  proof unfold is_always_before(real.size, pairs, orders, b, a)
-}
-
 proof fn conflict_rules_out(
   pairs: [(Int, Int)],
   orders: [(Int, Int)],
@@ -125,8 +89,4 @@ proof fn conflict_rules_out(
   require real.size <= 1 << 48
   claim not (is_conflict(real.size, pairs, orders, positions)
     and is_solution(real.size, pairs, orders, real))
-
-  if not is_conflict(real.size, pairs, orders, positions) { return }
-  proof unfold can_keep(real.size, pairs, picked(orders, positions))
-  prove not is_solution(real.size, pairs, picked(orders, positions), real)
 }

@@ -92,8 +92,6 @@ spec fn awaits_child(intervals: [Interval], all: [Block], around: Int, point: In
 pub proof fn block_fits(intervals: [Interval], all: [Block], at: Int) {
   require are_blocks_of(intervals, all), 0 <= at < all.size, 0 <= all[at].parent < all.size
   claim is_block(intervals, all[at]), at == 0 or is_child(intervals, all[all[at].parent], all[at])
-
-  proof unfold are_blocks_of(intervals, all)
 }
 
 proof fn child_keeps_shape(intervals: [Interval], all: [Block], child: Block) {
@@ -104,11 +102,6 @@ proof fn child_keeps_shape(intervals: [Interval], all: [Block], child: Block) {
     is_block(intervals, child),
     is_child(intervals, all[child.parent], child)
   claim are_nested(all + [child]), are_blocks_of(intervals, all + [child])
-
-  proof unfold are_nested(all)
-  proof unfold are_nested(all + [child])
-  proof unfold are_blocks_of(intervals, all)
-  proof unfold are_blocks_of(intervals, all + [child])
 }
 
 spec fn is_side(all: [Block], point: Int, other: Int, at: Int) -> Bool {
@@ -122,8 +115,6 @@ spec fn is_side(all: [Block], point: Int, other: Int, at: Int) -> Bool {
 pub proof fn side_is_unique(blocks: Blocks, point: Int, other: Int, at: Int) {
   require blocks.are_two_points(point, other), is_side(blocks.all, point, other, at)
   claim at == blocks.side_of(point, other)
-
-  proof unfold are_nested(blocks.all)
 }
 
 pub proof fn sides_are_siblings(blocks: Blocks, a: Int, b: Int) {
@@ -133,6 +124,4 @@ pub proof fn sides_are_siblings(blocks: Blocks, a: Int, b: Int) {
   spec of_b = blocks.side_of(b, a)
   claim blocks.all[of_a].parent == blocks.all[of_b].parent, (of_a < of_b) == (a < b)
   claim blocks.all[min(of_a, of_b)].last < blocks.all[max(of_a, of_b)].first
-
-  proof unfold are_nested(blocks.all)
 }

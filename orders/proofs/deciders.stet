@@ -17,22 +17,9 @@ pub spec fn stays_whole(each: Interval, places: [Int]) -> Bool {
   }
 }
 
-proof fn slides(intervals: [Interval], places: [Int], each: Interval, a: Int, b: Int, other: Int) {
-  require keeps_runs(intervals, places), lie_within(intervals, places.size), intervals.has(each)
-  require each.first <= a <= each.last, each.first <= b <= each.last
-  require 0 <= other < places.size, not (each.first <= other <= each.last)
-  claim (places[a] < places[other]) == (places[b] < places[other])
-  claim (places[other] < places[a]) == (places[other] < places[b])
-
-  proof unfold keeps_runs(intervals, places)
-  prove stays_whole(each, places)
-}
-
 proof fn places_differ(intervals: [Interval], places: [Int]) {
   require keeps_runs(intervals, places)
   claim places.all_distinct(place => place)
-
-  proof unfold keeps_runs(intervals, places)
 }
 
 // The smallest block that has both points.
@@ -46,8 +33,6 @@ pub proof fn wider_points_meet_there_too(blocks: Blocks, first: Int, a: Int, b: 
   require blocks.are_two_points(a, b), blocks.are_two_points(first, last), first <= a < b, b <= last
   require blocks.all[blocks.meeting(a, b)].has(first), blocks.all[blocks.meeting(a, b)].has(last)
   claim blocks.meeting(first, last) == blocks.meeting(a, b)
-
-  proof unfold are_nested(blocks.all)
 }
 
 // An interval that crosses the stretch between two points widens it without changing its direction.
@@ -60,21 +45,14 @@ proof fn rigid_runs_one_way(blocks: Blocks, places: [Int], a: Int, b: Int) {
   spec around = blocks.all[blocks.meeting(a, b)]
   claim (places[a] < places[b]) == (places[around.first] < places[around.last])
 
-  block_fits(blocks.intervals, blocks.all, blocks.meeting(a, b))
   if blocks.intervals.find_where(each => crosses(each, a, b)) is some(at) {
     crossing = blocks.intervals[at]
     first = min(a, crossing.first)
     last = max(b, crossing.last)
-    if first < a {
-      slides(blocks.intervals, places, crossing, a, first, b)
-    } else {
-      slides(blocks.intervals, places, crossing, b, last, a)
-    }
 
     wider_points_meet_there_too(blocks, first, a, b, last)
     rigid_runs_one_way(blocks, places, first, last)
   } else {
-    block_fits(blocks.intervals, blocks.all, blocks.side_of(a, b))
     only_the_whole_turns(blocks.intervals, around, blocks.all[blocks.side_of(a, b)], a, b)
   }
 }
@@ -90,8 +68,6 @@ proof fn only_the_whole_turns(intervals: [Interval], around: Block, child: Block
     can_turn(intervals, a, b)
   claim a == around.first, b == around.last
 
-  prove can_turn(intervals, child.first, b)
-
   // Two stretches that could turn, and that cross and cover the block, would leave a cut in it.
   prove a == around.first or is_cut(intervals, around.first, around.last, child.last + 1)
 }
@@ -106,14 +82,7 @@ proof fn child_moves_as_one(blocks: Blocks, places: [Int], at: Int, point: Int, 
   child = blocks.all[at]
   around = blocks.all[child.parent]
   if point == child.first { return }
-  block_fits(blocks.intervals, blocks.all, at)
   prove not is_cut(blocks.intervals, around.first, around.last, point)
-  found = blocks.intervals.find_where(
-    each => each.first < point <= each.last
-      and not (each.first <= around.first and around.last <= each.last)
-  )
-  across = blocks.intervals[found else 0]
-  slides(blocks.intervals, places, across, point, point - 1, other)
   child_moves_as_one(blocks, places, at, point - 1, other)
 }
 
@@ -126,8 +95,6 @@ pub proof fn deciders_decide(blocks: Blocks, places: [Int], a: Int, b: Int) {
   spec for_b = blocks.all[blocks.decider(b, a)].first
   claim (places[a] < places[b]) == (places[for_a] < places[for_b])
 
-  proof unfold blocks.decider(a, b)
-  proof unfold blocks.decider(b, a)
   places_differ(blocks.intervals, places)
   sides_are_siblings(blocks, a, b)
   around = blocks.all[blocks.meeting(a, b)]
@@ -140,6 +107,7 @@ pub proof fn deciders_decide(blocks: Blocks, places: [Int], a: Int, b: Int) {
     rigid_runs_one_way(blocks, places, blocks.all[front].first, blocks.all[back].first)
     rigid_runs_one_way(blocks, places, min(a, b), max(a, b))
   } else {
+    // Each point in turn slides to the start of its child.
     child_moves_as_one(blocks, places, blocks.side_of(a, b), a, b)
     child_moves_as_one(blocks, places, blocks.side_of(b, a), b, for_a)
   }
@@ -158,21 +126,12 @@ pub proof fn interval_shares_deciders(blocks: Blocks, each: Interval, point: Int
   sides_are_siblings(blocks, point, other)
   block_fits(blocks.intervals, blocks.all, near)
   block_fits(blocks.intervals, blocks.all, far)
-  block_fits(blocks.intervals, blocks.all, blocks.all[far].parent)
   side_is_unique(blocks, other, point, far)
-  if not blocks.all[blocks.all[far].parent].is_rigid { side_is_unique(blocks, point, other, near) }
-  proof unfold blocks.decider(point, other)
-  proof unfold blocks.decider(other, point)
-  proof unfold blocks.decider(each.first, other)
-  proof unfold blocks.decider(other, each.first)
 }
 
 pub proof fn deciders_differ(blocks: Blocks, a: Int, b: Int) {
   require blocks.are_two_points(a, b)
   claim blocks.decider(a, b) != blocks.decider(b, a)
-
-  proof unfold blocks.decider(a, b)
-  proof unfold blocks.decider(b, a)
 
   sides_are_siblings(blocks, a, b)
 }

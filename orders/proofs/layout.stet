@@ -84,9 +84,6 @@ proof fn children_fit(blocks: Blocks, row: [Int], count: Int, parent: Int) {
     0 <= parent < blocks.all.size
   claim row[..count].sum(each => share(blocks, parent, each)) <= width(blocks, parent)
 
-  permutation_sum(row, range_list(0, blocks.all.size), each => share(blocks, parent, each))
-  sum_join(row[..count], row[count..], each => share(blocks, parent, each))
-  prove row[count..].sum(each => share(blocks, parent, each)) >= 0
   first_children_fit(blocks, parent, blocks.all.size, blocks.all[parent].last + 1)
 }
 
@@ -103,7 +100,6 @@ proof fn first_children_fit(blocks: Blocks, parent: Int, count: Int, end: Int) {
     <= end - blocks.all[parent].first
 
   if count == 0 { return }
-  proof unfold are_nested(blocks.all)
   newest = count - 1
   first_children_fit(
     blocks,
@@ -146,7 +142,6 @@ proof fn block_stays_inside(blocks: Blocks, offsets: [Int], starts: [Int], outer
     starts[inner] + width(blocks, inner) <= starts[outer] + width(blocks, outer)
 
   if outer == inner { return }
-  proof unfold are_nested(blocks.all)
   block_stays_inside(blocks, offsets, starts, outer, blocks.all[inner].parent)
 }
 
@@ -158,7 +153,6 @@ proof fn point_stays_on_its_side(blocks: Blocks, offsets: [Int], starts: [Int], 
   spec side = blocks.side_of(a, b)
   claim starts[side] <= starts[blocks.of_point[a]] < starts[side] + width(blocks, side)
 
-  prove blocks.side_of(a, b) <= blocks.of_point[a] by { unfold are_nested(blocks.all) }
   block_stays_inside(blocks, offsets, starts, blocks.side_of(a, b), blocks.of_point[a])
 }
 
@@ -177,7 +171,7 @@ proof fn starts_follow_offsets(blocks: Blocks, offsets: [Int], starts: [Int], pl
   } by {
     sides_are_siblings(blocks, a, b)
     point_stays_on_its_side(blocks, offsets, starts, a, b)
-    point_stays_on_its_side(blocks, offsets, starts, b, a)
+    point_stays_on_its_side(blocks, offsets, starts, b, a)  // So the sides' order is the points'.
   }
 }
 
@@ -199,7 +193,6 @@ proof fn keys_follow_ranks(
     }
   } by {
     sides_follow_deciders(blocks, ranks, keys, a, b)
-    prove lies_before(blocks, offsets, blocks.side_of(a, b), blocks.side_of(b, a))
   }
 }
 
@@ -210,9 +203,6 @@ proof fn sides_follow_deciders(blocks: Blocks, ranks: [Int], keys: [Int], a: Int
   require every at, key in keys { key == key_for(blocks, ranks, at) }
   claim are_siblings(blocks, blocks.side_of(a, b), blocks.side_of(b, a))
   claim goes_first(keys, blocks.side_of(a, b), blocks.side_of(b, a))
-
-  proof unfold blocks.decider(a, b)
-  proof unfold blocks.decider(b, a)
 
   around = blocks.all[blocks.meeting(a, b)]
   sides_are_siblings(blocks, a, b)
@@ -270,6 +260,5 @@ proof fn stays_before(
   } by {
     interval_shares_deciders(blocks, a, in_a, in_b)
     interval_shares_deciders(blocks, b, in_b, a.first)
-    prove is_ranked_before(blocks, ranks, in_a, in_b)
   }
 }

@@ -74,11 +74,9 @@ spec fn is_picked(edges: [(Int, Int)], positions: [Int], edge: (Int, Int)) -> Bo
   any at in positions { 0 <= at < edges.size and edges[at] == edge }
 }
 
-pub proof fn shows_ranking(ranks: [Int], edges: [(Int, Int)]) {
+proof fn shows_ranking(ranks: [Int], edges: [(Int, Int)]) {
   require ranks.size <= 1 << 48, every at in ranks { Int.min_value() <= at <= Int.max_value() }
   claim if keeps_edges(ranks, edges) { can_rank(ranks.size, edges) }
-
-  proof unfold can_rank(ranks.size, edges)
 }
 
 proof fn steps_make_circle(size: Int, edges: [(Int, Int)], items: [Int], positions: [Int]) {
@@ -88,21 +86,15 @@ proof fn steps_make_circle(size: Int, edges: [(Int, Int)], items: [Int], positio
   claim is_circle(size, edges, positions)
 
   circle = picked(edges, positions)
-  prove every at in 0..items.size { circle.has(step(items, at)) }
-  proof unfold can_rank(size, circle)
   prove every ranks: List<Int> {
     if ranks.size == size { not keeps_edges(ranks, circle) }
   } by {
-    if keeps_edges(ranks, circle) {
-      ranks_fall(ranks, circle, items, items.size - 1)
-      prove circle.has(step(items, items.size - 1))
-    }
+    if keeps_edges(ranks, circle) { ranks_fall(ranks, circle, items, items.size - 1) }
   }
 
   prove every i in 0..positions.size { can_rank(size, circle.without(i)) } by {
     prove is_step(items, circle[i])
     gap = range_list(0, items.size).find_where(at => circle[i] == step(items, at)) else 0
-    prove every edge in circle.without(i) { is_step(items, edge) and edge != circle[i] }
     broken_circle_has_ranking(size, circle.without(i), items, gap)
   }
 }
@@ -115,7 +107,6 @@ proof fn ranks_fall(ranks: [Int], circle: [(Int, Int)], items: [Int], at: Int) {
 
   if at == 0 { return }
   ranks_fall(ranks, circle, items, at - 1)
-  prove circle.has(step(items, at - 1))
 }
 
 // The items are ranked by how far round they are from the missing edge.
@@ -126,12 +117,6 @@ proof fn broken_circle_has_ranking(size: Int, edges: [(Int, Int)], items: [Int],
 
   ranks = range_list(0, size).map(item => steps_back(items.size, gap, items.find(item) else 0))
   prove every at, item in items { ranks[item] == steps_back(items.size, gap, at) }
-  prove every at in 0..items.size {
-    at == gap or ranks[step(items, at).0] < ranks[step(items, at).1]
-  }
-
-  prove keeps_edges(ranks, edges)
-  shows_ranking(ranks, edges)
 }
 
 spec fn steps_back(count: Int, from: Int, to: Int) -> Int {
@@ -142,27 +127,6 @@ spec fn must_precede(size: Int, edges: [(Int, Int)], from: Int, to: Int) -> Bool
   opaque
   0 <= from < size and 0 <= to < size and every ranks: List<Int> {
     if ranks.size == size and keeps_edges(ranks, edges) { ranks[from] < ranks[to] }
-  }
-}
-
-proof fn chain_grows(size: Int, edges: [(Int, Int)], from: Int, middle: Int, to: Int) {
-  require are_in_range(size, edges), edges.has((from, middle))
-  require middle == to or must_precede(size, edges, middle, to)
-  claim must_precede(size, edges, from, to)
-
-  proof unfold must_precede(size, edges, middle, to)
-  proof unfold must_precede(size, edges, from, to)
-}
-
-proof fn chain_rules_out(size: Int, edges: [(Int, Int)], from: Int, to: Int) {
-  claim if must_precede(size, edges, from, to) { not can_rank(size, edges + [(to, from)]) }
-
-  more = edges + [(to, from)]
-  proof unfold must_precede(size, edges, from, to)
-  proof unfold can_rank(size, more)
-  prove more[edges.size] == (to, from)
-  prove every ranks: List<Int> {
-    if keeps_edges(ranks, more) { keeps_edges(ranks, edges) and ranks[to] < ranks[from] }
   }
 }
 

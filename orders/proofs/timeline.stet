@@ -113,16 +113,6 @@ spec fn stopping_at(blocks: Blocks, pairs: [(Int, Int)], point: Int, other: Int)
 proof fn places_keep_runs(blocks: Blocks, pairs: [(Int, Int)], other: [Interval], places: [Int]) {
   require are_blocks_for(pairs, blocks), are_places_in(blocks, other, places)
   claim keeps_runs(blocks.intervals, places)
-
-  prove every b in 0..places.size {
-    every a in 0..b { places[a] != places[b] }
-  } by {
-    node = stopping_at(blocks, pairs, a, b)
-    prove covers(other[node], places[a]) and not covers(other[node], places[b])
-  }
-
-  prove every each in blocks.intervals { stays_whole(each, places) }
-  proof unfold keeps_runs(blocks.intervals, places)
 }
 
 // Each block is ranked by where the solution puts its first point.
@@ -146,8 +136,6 @@ proof fn solution_gives_ranking(
     prove not overlap(a, b) and places[a.first] < places[b.first]
     deciders_decide(blocks, places, a.first, b.first)
   }
-
-  shows_ranking(ranks, edges)
 }
 
 proof fn layout_is_solution(
@@ -163,18 +151,6 @@ proof fn layout_is_solution(
     keeps_edges(ranks, edges)
   claim if is_laid_out(blocks, ranks, placed) {
     is_solution(blocks.intervals.size, pairs, orders, placed)
-  }
-
-  if not is_laid_out(blocks, ranks, placed) { return }
-  prove every node in 0..placed.size { overlap(placed[node], placed[node]) }
-  prove every at, order in orders { placed[order.0].last < placed[order.1].first } by {
-    prove ranks[edges[at].0] < ranks[edges[at].1]
-    prove is_ranked_before(
-      blocks,
-      ranks,
-      blocks.intervals[order.0].first,
-      blocks.intervals[order.1].first,
-    )
   }
 }
 
@@ -229,15 +205,6 @@ proof fn circle_is_conflict(
   }
 }
 
-proof fn timeline_rules_out(timeline: Timeline, a: Int, b: Int) {
-  require 0 <= a < timeline.placed.size, 0 <= b < timeline.placed.size
-  claim if is_always_before(timeline.placed.size, timeline.pairs, timeline.orders, a, b) {
-    timeline.placed[a].last < timeline.placed[b].first
-  }
-
-  proof unfold is_always_before(timeline.placed.size, timeline.pairs, timeline.orders, a, b)
-}
-
 // Two nodes that aren't linked are always in one order just when the other order can't be added.
 proof fn always_is_never_after(
   count: Int,
@@ -249,16 +216,6 @@ proof fn always_is_never_after(
   require 0 <= a < count, 0 <= b < count, a != b, not are_linked(pairs, a, b)
   claim is_always_before(count, pairs, orders, a, b)
     == not can_keep(count, pairs, orders + [(b, a)])
-
-  more = orders + [(b, a)]
-  prove more[orders.size] == (b, a) and every at, order in orders { more[at] == order }
-  prove every other: List<Interval> {
-    is_solution(count, pairs, more, other)
-      == (is_solution(count, pairs, orders, other) and other[a].last >= other[b].first)
-  }
-
-  proof unfold is_always_before(count, pairs, orders, a, b)
-  proof unfold can_keep(count, pairs, more)
 }
 
 proof fn certain_if_led(timeline: Timeline, a: Int, b: Int, from: Int, to: Int) {

@@ -74,7 +74,9 @@ proof fn ends_within(blocks: Blocks, keys: [Int], at: Int, counted: fn(Int) -> I
 
   all = range_list(0, keys.size)
   sum_without(all, at, each => share_before(blocks, keys, at, each))
-  sum_without(all, at, counted)
+  sum_without(all, at, counted)  // This takes out the block's own width.
+
+  // What's left is compared term by term.
   sum_le(all.without(at), each => share_before(blocks, keys, at, each), counted)
 }
 
