@@ -1,5 +1,5 @@
 #!/bin/sh
-# Like test/importer_claims.sh, for the calls that take orders. Run it from the project's top.
+# Like importer_claims.sh, for the calls that take orders. Run it from the project's top.
 set -eu
 
 package=$PWD

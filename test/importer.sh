@@ -59,11 +59,11 @@ fn main() {
 }
 END
 
-stet release
+report=$(stet release 2>&1) || { echo "$report"; exit 1; }
 test "$(out/main)" = "error intervals after"
 
-# With no claims of their own, neither program should have had to prove the search again.
-test ! -e proofs/found
+# With no claims of its own, it should have proved its `must` line, and none of the package's claims.
+echo "$report" | grep '^Proved  *that your own code only panics'
 
 # Any claim makes a release prove part of the search, even one that isn't about the package.
 cat > src/main.stet <<'END'
