@@ -1,7 +1,8 @@
 # overlaps
 Decides whether a graph of overlaps could come from stretches along one line. You give it the pairs
 that overlap, such as styles that were in use together. It gives you an integer interval for each
-node, or the evidence that no arrangement on a line can fit.
+node, or the evidence that no arrangement on a line can fit. It can also keep orders that you
+know, and tell you which orders are certain.
 
 Add it to a Stet program with `stet add PATH/TO/THIS/FOLDER local/overlaps`, and then:
 
@@ -124,17 +125,17 @@ conflict. A question takes time in step with the nodes and orders at most, and a
 two of 300 nodes took 0.2 seconds.
 
 ## If your program has claims
-Your own claims can rely on those of both calls, with names of your own type too. Any claim, even
+Your own claims can rely on those of all four calls, with names of your own type too. Any claim, even
 one about something else, makes your first release prove the search again. That takes about half a
-minute, and writes proofs/found/ for you to commit.
+minute, or over a minute with orders, and writes proofs/found/ for you to commit.
 
-A release refuses either call under `must not panic` or `must terminate`, since those lines don't go
+A release refuses any call under `must not panic` or `must terminate`, since those lines don't go
 by this package's claims. Write `claim never panics` and `claim terminates` on the function that
 makes the call instead. `must only panic explicitly` works.
 
 ## What's proved, checked and tested
-**Proved,** of both calls. The claims are in overlaps.stet, and rules.stet and named_rules.stet
-define their terms. For `arrange_named` they speak of your own names and pairs.
+**Proved,** of `arrange` and `arrange_named`. The claims are in overlaps.stet, and rules.stet and
+named_rules.stet define their terms. For `arrange_named` they speak of your own names and pairs.
 - Every graph gets an answer. A call always ends and never panics, and it fails only for a repeated
   name, an unknown node or too large an input.
 - The error names the first repeated name, or if there's none, the first pair with an unknown node.
@@ -149,8 +150,23 @@ define their terms. For `arrange_named` they speak of your own names and pairs.
 - You get the same kind of answer if you renumber or reorder the nodes, or reorder, flip or repeat
   the pairs (proofs/kinds.stet).
 
+**Proved,** of the calls with orders and of `verdict`. order_rules.stet defines the terms, and for
+named nodes they speak of each name's position in your list.
+- A call always ends and never panics. It fails only for a repeated name, an unknown node or too
+  large an input, and reports the first of those in the order that's given above.
+- A timeline's intervals keep every order, and two overlap exactly when their nodes are linked.
+- No arrangement of your pairs keeps all of a conflict's orders, and without any one of them, some
+  arrangement keeps the rest. Its positions ascend, and each is the first that its order has.
+- A loop or a triple is a real one. With numbered nodes it's the one that `arrange` gives, and so are
+  the intervals if those keep every order.
+- A verdict is `:before` or `:after` exactly when every arrangement that fits your pairs and orders
+  agrees, and `:overlap` exactly when the nodes are linked or the same. A question always ends, never
+  panics, and fails just when it names an unknown node.
+- Pairs and orders that came from real intervals are never refused, and no verdict goes against
+  those intervals (proofs/orders.stet).
+
 **Where the proofs stop.**
-- `arrange_named` is proved for names that are `Int`, `Text` or `Str`. Other keys go through the
+- The named calls are proved for names that are `Int`, `Text` or `Str`. Other keys go through the
   same code, but translating them to numbers and back is only tested, with one record type, unless
   a claim of yours relies on it.
 - They assume that memory doesn't run out, and take the claims of Stet's own libraries as given.
@@ -159,16 +175,22 @@ define their terms. For `arrange_named` they speak of your own names and pairs.
 
 **Checked on every call.** `arrange` also checks its answer against your pairs before it returns it,
 and would panic at a wrong one. That check is proved to accept just the right answers, and to pass.
+With orders, it runs before the intervals are moved to keep them.
 
-`stet add` reports 1 call of `panic`, 7 unproved guards and 3 loops that may not end, since it
+`stet add` reports 1 call of `panic`, 8 unproved guards and 7 loops that may not end, since it
 doesn't go by the claims. They're that check, the lookups that turn numbers back into names, and
-loops in the search. The proof that every graph gets an answer rules them all out, for the types of
-names that it covers.
+loops in search/ and orders/. The proofs that every call gets an answer rule them all out, for the
+types of names that they cover. The first `stet add` on a machine can take over a minute.
 
 **Only tested.**
 - That the line's points are numbered from 0 without gaps, one for each group of mutually linked
   nodes that no other node could join. That's run on every graph of six nodes, and on random larger
   ones, where a slow model also judges the answer's kind and its paths' lengths.
+- That a timeline's points are numbered by the same rule, and that the first order between linked
+  nodes, or a node and itself, is preferred to any other conflict. That's run on small graphs, where
+  a slow model also judges the conflicts and the verdicts.
+- That with names, orders leave a loop, a triple, or intervals that already keep them as they were.
 - The wording of the errors.
 - That a program which adds the package can be released, with or without claims of its own.
-- Speed. The tests run graphs of a million nodes and print their times, but set no limit on them.
+- Speed. The tests run graphs of a million nodes, and lists of half a million orders, and print
+  their times, but set no limit on them.
