@@ -60,8 +60,8 @@ If your numbers have large gaps, as ids do, pass them to `arrange_named`.
 
 ## Known orders, and which orders are certain
 If you know that a ended before b began, give the order `(a, b)` to
-`arrange_with_orders(node_count, pairs, orders)` or `arrange_named_with_orders(nodes, pairs, orders)`.
-This is demo/layers.stet:
+`arrange_with_orders(node_count, pairs, orders)` or
+`arrange_named_with_orders(nodes, pairs, orders)`. This is demo/layers.stet:
 
 ```stet
 import local/overlaps
@@ -106,7 +106,8 @@ An order may be repeated, and then goes by its first position. One between two l
 node and itself, is a conflict by itself.
 
 The intervals are still only one arrangement. `timeline.verdict(a, b)` speaks of all those that fit
-the pairs and keep the orders, and you can ask as often as you like. The list of orders may be empty.
+the pairs and keep the orders, and you can ask as often as you like. The list of orders may be
+empty.
 
 | Verdict | What it means |
 |-|-|
@@ -125,9 +126,9 @@ conflict. A question takes time in step with the nodes and orders at most, and a
 two of 300 nodes took 0.2 seconds.
 
 ## If your program has claims
-Your own claims can rely on those of all four calls, with names of your own type too. Any claim, even
-one about something else, makes your first release prove the search again. That takes about half a
-minute, or over a minute with orders, and writes proofs/found/ for you to commit.
+Your own claims can rely on those of all four calls, with names of your own type too. Any claim,
+even one about something else, makes your first release prove the search again. That takes about
+half a minute, or over a minute with orders, and writes proofs/found/ for you to commit.
 
 A release refuses any call under `must not panic` or `must terminate`, since those lines don't go
 by this package's claims. Write `claim never panics` and `claim terminates` on the function that
@@ -157,11 +158,11 @@ named nodes they speak of each name's position in your list.
 - A timeline's intervals keep every order, and two overlap exactly when their nodes are linked.
 - No arrangement of your pairs keeps all of a conflict's orders, and without any one of them, some
   arrangement keeps the rest. Its positions ascend, and each is the first that its order has.
-- A loop or a triple is a real one. With numbered nodes it's the one that `arrange` gives, and so are
-  the intervals if those keep every order.
+- A loop or a triple is a real one. With numbered nodes it's the one that `arrange` gives, and so
+  are the intervals if those keep every order.
 - A verdict is `:before` or `:after` exactly when every arrangement that fits your pairs and orders
-  agrees, and `:overlap` exactly when the nodes are linked or the same. A question always ends, never
-  panics, and fails just when it names an unknown node.
+  agrees, and `:overlap` exactly when the nodes are linked or the same. A question always ends,
+  never panics, and fails just when it names an unknown node.
 - Pairs and orders that came from real intervals are never refused, and no verdict goes against
   those intervals (proofs/orders.stet).
 
