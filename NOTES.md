@@ -1,10 +1,13 @@
 # Notes
 
 ## Open questions about the spec
-None.
+- What should a width with fewer columns than the line has points get? Sharing the columns would
+  leave a bar with none, against rule 11, and no chart that narrow could keep rule 1. For now it's a
+  width that can't be used, and the error says how many columns are needed.
 
 ## Rules that must always hold
-1. Two of my intervals overlap exactly when I linked their nodes, and every node gets one.
+1. Two of my intervals overlap exactly when I linked their nodes, and every node gets one. That goes
+   for intervals fitted to a width too.
 2. A loop that I'm shown has four or more different nodes, each linked to the next, and no shortcut.
 3. Three nodes that I'm shown come with a path between each pair that avoids the third and its
    neighbors.
@@ -12,10 +15,12 @@ None.
 5. I get an answer for every graph, however long, dense or scattered it is.
 6. A pair, an order or a question that names a node that I don't have is reported, and never dropped
    or guessed at.
-7. My intervals keep every order that I gave.
+7. My intervals keep every order that I gave, fitted to a width or not.
 8. I'm shown a conflict only when no arrangement of my pairs keeps the orders in it, and none of
    them is spare.
 9. I'm told "before" or "after" exactly when every arrangement that fits my pairs and orders agrees.
+10. My fitted chart begins at the first column and ends at the last, and no bar goes outside them.
+11. Every node's bar is at least one column wide.
 
 ## Other rules
 - Intervals that only touch overlap, as 0 to 1 and 1 to 2 do.
@@ -33,3 +38,7 @@ None.
   nodes that no other node could join.
 - The same lists of nodes, pairs and orders always give the same answer. Shuffling them may give
   another one, of the same kind.
+- If I fit a list that I made or cut down myself, its line runs from its lowest point to its
+  highest. An interval that runs backward, or has an end outside 0 to 2^30 - 1, is an error.
+- In fitting, a width outside 1 to 2^30 is reported first, then the first such interval, then a
+  width that's too narrow.
