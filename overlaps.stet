@@ -1,9 +1,10 @@
 // Decides whether a graph of overlaps could come from stretches along one line. It returns such
 // intervals, or a small structure that makes it impossible. It can also keep orders that are known,
-// and say which are certain.
+// say which are certain, and fit the intervals to the width of a page.
 
 pub module
 
+import ./chart_rules { max_width }
 import ./checks { check_answer }
 import ./fitted { Fitted }
 import ./links { Links, find_stray, is_right_error, max_size }
@@ -36,6 +37,8 @@ pub type NamedTimeline<Node: Key> = named_timeline.NamedTimeline<Node>
 pub type Verdict = order_rules.Verdict
 pub type OrderError = order_rules.OrderError
 pub type UnknownNode = order_rules.UnknownNode
+
+pub type ChartError = chart_rules.ChartError
 
 // Gives each of the nodes `0..node_count` an interval, so that two overlap exactly when they're one
 // of the pairs, or else shows why that can't be done. A pair may be in either order or repeated.
@@ -177,4 +180,25 @@ pub fn arrange_named_with_orders<Node: Key + Copy>(
   named = named_outcome(nodes, numbers, outcome)
   proof evidence_carries_over(nodes, pairs, numbered, by_number, named)
   named
+}
+
+// Stretches the intervals of an answer or a timeline over the columns `0..width`, which are shared
+// evenly among the line's points. It returns a bar for each interval, in the same order.
+pub fn fit_to_width(intervals: [Interval], width: Int) -> List<Interval> fails ChartError {
+  if not (1 <= width <= max_width) { fail :bad_width }
+  if intervals.find_where(each => not (0 <= each.first <= each.last < max_size)) is some(at) {
+    fail :bad_interval(at)
+  }
+
+  lowest = intervals.min_by(each => each.first)?.first else return []
+  highest = intervals.max_by(each => each.last)?.last else return []
+  point_count = highest - lowest + 1
+
+  // If two points shared a column, so would two nodes that aren't linked.
+  if width < point_count { fail :too_narrow(point_count) }
+
+  intervals.map(each => Interval {
+    first: (each.first - lowest) * width / point_count,
+    last: (each.last + 1 - lowest) * width / point_count - 1,
+  })
 }

@@ -1,0 +1,145 @@
+// Fitting intervals to a width, as a caller sees it.
+
+import random
+import ../overlaps {
+  ChartError, Interval, arrange, arrange_named, arrange_named_with_orders, arrange_with_orders,
+  fit_to_width,
+}
+import ./graphs { Pairs, chain, each_graph, random_overlaps, ring }
+import ./plain { is_plain_arrangement }
+
+const styles: List<Text> = ["plain", "corded", "glazed"]
+const found_together: List<(Text, Text)> = [("plain", "corded"), ("corded", "glazed")]
+
+fn bars(intervals: [Interval], width: Int) -> Pairs {
+  fit_to_width(intervals, width).map(bar => (bar.first, bar.last))
+}
+
+fn arranged(size: Size, pairs: [(Int, Int)]) -> List<Interval> {
+  :intervals(intervals) = arrange(size, pairs) else panic("refused")
+  intervals
+}
+
+fn pottery() -> List<Interval> {
+  :intervals(intervals) = arrange_named(styles, found_together) else panic("refused")
+  intervals
+}
+
+fn by_hand(ends: [(Int, Int)]) -> List<Interval> {
+  ends.map(((first, last)) => Interval { first, last })
+}
+
+test "the columns are shared evenly, and each point's start is rounded down" {
+  expect bars(pottery(), 10) == [(0, 4), (0, 9), (5, 9)]
+  expect bars(pottery(), 5) == [(0, 1), (0, 4), (2, 4)]
+}
+
+test "a named timeline is fitted, and stays as it was" {
+  answer = arrange_named_with_orders(styles, found_together, [("glazed", "plain")])
+  :timeline(timeline) = answer else panic("refused")
+  expect bars(timeline.intervals(), 5) == [(2, 4), (0, 4), (0, 1)]
+  expect timeline.intervals() == by_hand([(1, 1), (0, 1), (0, 0)])
+  expect timeline.verdict("plain", "glazed") == :after
+}
+
+test "a numbered timeline is fitted" {
+  :timeline(timeline) = arrange_with_orders(6, chain(5), [(0, 2), (5, 0)]) else panic("refused")
+  expect bars(timeline.intervals(), 12) == [(2, 3), (2, 6), (4, 8), (7, 11), (9, 11), (0, 1)]
+}
+
+test "one point gets every column, and no nodes get no bars" {
+  width = each(1, 80)
+  expect bars(arranged(3, ring(3)), width) == [(0, width - 1), (0, width - 1), (0, width - 1)]
+  expect bars(arranged(0, []), width) == []
+}
+
+test "the widest page works, even with the most points" {
+  expect bars(pottery(), 1_073_741_824)
+    == [(0, 536_870_911), (0, 1_073_741_823), (536_870_912, 1_073_741_823)]
+
+  far_apart: Pairs = [(0, 0), (1_073_741_823, 1_073_741_823)]
+  expect bars(by_hand(far_apart), 1_073_741_824) == far_apart
+}
+
+test "a width that's out of range is an error, even with no nodes" {
+  width = each(0, -3, 1_073_741_825, Int.min_value(), Int.max_value())
+  expect fit_to_width(pottery(), width) fails :bad_width
+  expect fit_to_width(arranged(0, []), width) fails :bad_width
+}
+
+test "a page needs a column for each point, however many nodes there are" {
+  expect fit_to_width(pottery(), 1) fails :too_narrow(2)
+  expect fit_to_width(pottery(), 2) == pottery()
+}
+
+test "a caller's own list is fitted from its lowest point to its highest" {
+  own = by_hand([(9, 9), (5, 6)])
+  expect bars(own, 10) == [(8, 9), (0, 3)]
+  expect fit_to_width(own, 4) fails :too_narrow(5)
+}
+
+test "a bad width is reported first, then the first bad interval, and then a narrow page" {
+  bad = each((3, 2), (-1, 0), (0, 1 << 30), (Int.min_value(), Int.max_value()))
+  own = by_hand([(0, 9), bad, (1, 0)])
+  expect fit_to_width(own, 0) fails :bad_width
+  expect fit_to_width(own, 1) fails :bad_interval(1)
+}
+
+expect "{ChartError.bad_width}" == "the width isn't from 1 to 1073741824"
+expect "{ChartError.too_narrow(25)}" == "the chart needs a width of at least 25"
+
+expect "{ChartError.bad_interval(3)}"
+  == "the interval at index 3 runs backward or outside 0 to 1073741823"
+
+// A slow model, which gives each column to the last point that has begun by then. It returns none
+// if that leaves a node with no column.
+fn model_chart(intervals: [Interval], point_count: Int, width: Size) -> List<Interval>? {
+  var owners = List.filled(width, 0), chart = List<Interval>()
+  for point in 0..point_count {
+    for column in point * width / point_count..width { owners[column] = point }
+  }
+
+  for interval in intervals {
+    first = try owners.find_where(point => interval.first <= point <= interval.last)
+    last = try owners.find_last_where(point => interval.first <= point <= interval.last)
+    chart.push(Interval { first, last })
+  }
+
+  chart
+}
+
+// Holds a timeline's chart to the model, and to the rules in NOTES.md.
+fn expect_right_chart(size: Size, pairs: [(Int, Int)], orders: [(Int, Int)], width: Size) {
+  :timeline(timeline) = arrange_with_orders(size, pairs, orders) else return
+  intervals = timeline.intervals()
+  point_count = Set.of(intervals.map(interval => interval.last)).size
+  expected = model_chart(intervals, point_count, width) else {
+    expect fit_to_width(intervals, width) fails ChartError.too_narrow(point_count)
+    return
+  }
+
+  chart = fit_to_width(intervals, width)
+  expect chart == expected
+  expect chart.all(bar => 0 <= bar.first <= bar.last and bar.last < width)
+  expect chart.any(bar => bar.first == 0) and chart.any(bar => bar.last == width - 1)
+  expect is_plain_arrangement(size, pairs, chart)
+  expect orders.all(((a, b)) => chart[a].last < chart[b].first)
+}
+
+test "every graph of five nodes gets a right chart on narrow pages, with and without orders" {
+  orders: Pairs = each([], [(1, 0)], [(1, 0), (3, 2)])
+  each_graph(5, pairs => {
+    for width in 1..=8 { expect_right_chart(5, pairs, orders, width) }
+  })
+}
+
+test "a site of 40 styles gets a right chart at any width" (seed: u64) {
+  var rng = random.new(seed), orders = Pairs()
+  pairs = random_overlaps(edit rng, 40)
+  for _ in 0..rng.below(6) {
+    order = (rng.below(40), rng.below(40))
+    if arrange_with_orders(40, pairs, orders + [order]) is :timeline(_) { orders.push(order) }
+  }
+
+  expect_right_chart(40, pairs, orders, 1 + rng.below(120))
+}
