@@ -2,7 +2,7 @@
 Decides whether a graph of overlaps could come from stretches along one line. You give it the pairs
 that overlap, such as styles that were in use together. It gives you an integer interval for each
 node, or the evidence that no arrangement on a line can fit. It can also keep orders that you
-know, and tell you which orders are certain.
+know, tell you which orders are certain, and fit the intervals to the width of a page.
 
 Add it to a Stet program with `stet add PATH/TO/THIS/FOLDER local/overlaps`, and then:
 
@@ -124,6 +124,59 @@ A question about a node that doesn't exist fails with `UnknownNode`.
 500,000 nodes, four million pairs and 500,000 orders took under 2 seconds, for a timeline or a
 conflict. A question takes time in step with the nodes and orders at most, and asking about every
 two of 300 nodes took 0.2 seconds.
+
+## Fitting a chart to a page
+`fit_to_width(intervals, width)` takes the list from `:intervals(list)` or `timeline.intervals()`,
+and returns a bar for each node, in the same order. A bar is an `Interval` of columns, from 0 to
+`width - 1`. Your intervals don't change, so you can fit them again. This is demo/chart.stet:
+
+```stet
+import local/overlaps { Interval }
+
+fn draw(styles: [Str], intervals: [Interval], width: Int) {
+  bars = overlaps.fit_to_width(intervals, width) catch error {
+    Console.print("{error}")
+    return
+  }
+
+  for at, bar in bars {
+    row = " ".repeat(bar.first) + "=".repeat(bar.last - bar.first + 1)
+    Console.print("|{row.pad_end(width)}| {styles[at]}")
+  }
+}
+
+fn main() {
+  styles = ["plain", "corded", "glazed"]
+  found_together = [("plain", "corded"), ("corded", "glazed")]
+
+  if overlaps.arrange_named(styles, found_together) is :intervals(intervals) {
+    for width in [30, 5, 1] { draw(styles, intervals, width) }
+  }
+}
+```
+```text
+|===============               | plain
+|==============================| corded
+|               ===============| glazed
+|==   | plain
+|=====| corded
+|  ===| glazed
+the chart needs a width of at least 2
+```
+
+If the line has P points, point p begins at column `p * width / P`, rounded down, and runs until the
+next begins. A bar goes from the beginning of its first point to the end of its last.
+
+| `ChartError` | What it means |
+|-|-|
+| `:bad_width` | The width isn't from 1 to 2^30. That's an error even with no nodes. |
+| `:bad_interval(i)` | Interval `i` is the first that runs backward, or has an end outside 0 to 2^30 - 1. Only a list of your own can have one. |
+| `:too_narrow(needed)` | The line has more points than the page has columns, so a bar would vanish or overlap one that it isn't linked to. `needed` is the least width that works. |
+
+The line runs from the lowest point in your list to the highest, so a part of the list fills the
+page too. To draw a few nodes at the scale of the whole site, fit them all and then pick their bars.
+
+Time grows in step with the nodes, whatever the width. 500,000 nodes took under 10 milliseconds.
 
 ## If your program has claims
 Your own claims can rely on those of all four calls, with names of your own type too. Any claim,
