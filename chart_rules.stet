@@ -4,6 +4,7 @@
 pub module
 
 import ./links { max_size }
+import ./rules { Interval, one_begins_at, one_ends_at }
 
 pub const max_width = 1 << 30
 
@@ -18,5 +19,68 @@ ChartError is Shown {
       :bad_interval(at) => "the interval at index {at} runs backward or outside 0 to {max_size - 1}"
       :too_narrow(needed) => "the chart needs a width of at least {needed}"
     }
+  }
+}
+
+pub spec fn is_on_line(interval: Interval) -> Bool {
+  0 <= interval.first <= interval.last and interval.last < 1 << 30
+}
+
+pub spec fn are_on_line(intervals: [Interval]) -> Bool {
+  every interval in intervals { is_on_line(interval) }
+}
+
+pub spec fn lowest_point(intervals: [Interval]) -> Int {
+  intervals.map(interval => interval.first).min() else 0
+}
+
+pub spec fn count_points(intervals: [Interval]) -> Int {
+  highest = intervals.map(interval => interval.last).max() else return 0
+  highest - lowest_point(intervals) + 1
+}
+
+pub spec fn can_fit(intervals: [Interval], width: Int) -> Bool {
+  1 <= width <= 1 << 30 and are_on_line(intervals) and count_points(intervals) <= width
+}
+
+// The column is `point * width / point_count`, rounded down.
+pub spec fn begins_at(point_count: Int, width: Int, point: Int, column: Int) -> Bool {
+  column * point_count <= point * width < (column + 1) * point_count
+}
+
+// Each bar begins with its first point, and ends just before the point after its last would begin.
+pub spec fn shares_evenly(intervals: [Interval], width: Int, bars: [Interval]) -> Bool {
+  lowest = lowest_point(intervals)
+  point_count = count_points(intervals)
+  bars.size == intervals.size and every at, interval in intervals {
+    begins_at(point_count, width, interval.first - lowest, bars[at].first)
+      and begins_at(point_count, width, interval.last + 1 - lowest, bars[at].last + 1)
+  }
+}
+
+// Each bar has at least one column and none outside the page, and the bars reach both of its edges.
+pub spec fn fills_page(bars: [Interval], width: Int) -> Bool {
+  (every bar in bars { 0 <= bar.first <= bar.last and bar.last < width })
+    and if bars.size > 0 { one_begins_at(bars, 0) and one_ends_at(bars, width - 1) }
+}
+
+// One bar ends before another begins exactly when their intervals do, so the same ones overlap.
+pub spec fn are_in_same_order(intervals: [Interval], bars: [Interval]) -> Bool {
+  bars.size == intervals.size and every a in 0..bars.size {
+    every b in 0..bars.size {
+      (bars[a].last < bars[b].first) == (intervals[a].last < intervals[b].first)
+    }
+  }
+}
+
+pub spec fn is_right_chart_error(intervals: [Interval], width: Int, error: ChartError) -> Bool {
+  match error {
+    :bad_width => not (1 <= width <= 1 << 30)
+    :bad_interval(at) => 1 <= width <= 1 << 30
+      and 0 <= at < intervals.size
+      and are_on_line(intervals[..at])
+      and not is_on_line(intervals[at])
+    :too_narrow(needed) =>
+      1 <= width < needed and needed == count_points(intervals) and can_fit(intervals, needed)
   }
 }

@@ -4,7 +4,9 @@
 
 pub module
 
-import ./chart_rules { max_width }
+import ./chart_rules {
+  are_in_same_order, can_fit, fills_page, is_right_chart_error, max_width, shares_evenly,
+}
 import ./checks { check_answer }
 import ./fitted { Fitted }
 import ./links { Links, find_stray, is_right_error, max_size }
@@ -185,6 +187,14 @@ pub fn arrange_named_with_orders<Node: Key + Copy>(
 // Stretches the intervals of an answer or a timeline over the columns `0..width`, which are shared
 // evenly among the line's points. It returns a bar for each interval, in the same order.
 pub fn fit_to_width(intervals: [Interval], width: Int) -> List<Interval> fails ChartError {
+  claim succeeds == can_fit(intervals, width)
+  claim if succeeds { shares_evenly(intervals, width, result) }
+  claim if succeeds { fills_page(result, width) }
+  claim if succeeds { are_in_same_order(intervals, result) }
+  claim if fails ChartError(error) { is_right_chart_error(intervals, width, error) }
+  claim never panics
+  claim terminates
+
   if not (1 <= width <= max_width) { fail :bad_width }
   if intervals.find_where(each => not (0 <= each.first <= each.last < max_size)) is some(at) {
     fail :bad_interval(at)
