@@ -76,6 +76,7 @@ pub fn arrange_named<Node: Key + Copy>(nodes: [Node], pairs: [(Node, Node)]) -> 
     (result is :bare_loop(_)) == has_bare_loop_by_name(nodes, pairs)
   }
 
+  claim if succeeds and result is :intervals(intervals) { has_no_spare_points(intervals) }
   claim if fails InputError(error) { is_right_error_by_name(nodes, pairs, error) }
   claim never panics
   claim terminates

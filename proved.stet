@@ -1,7 +1,7 @@
 // This file is only here for its proofs, which show that a refusal is a real one. The definitions
 // in rules.stet say what evidence looks like, and these say that it rules out every arrangement.
 
-part proofs/kinds, proofs/named, proofs/orders
+part proofs/charts, proofs/kinds, proofs/named, proofs/orders
 
 import ./named_rules {
   are_distinct, are_known, has_bare_loop_by_name, is_right_by_name, is_arrangement_by_name,
@@ -10,7 +10,8 @@ import ./named_rules {
 import ./names { by_position, links_match, position }
 import ./order_rules { is_conflict, is_solution }
 import ./overlaps {
-  Verdict, arrange, arrange_named, arrange_named_with_orders, arrange_with_orders,
+  ChartError, Verdict, arrange, arrange_named, arrange_named_with_orders, arrange_with_orders,
+  fit_to_width,
 }
 import ./rules {
   Answer, Interval, Triple, are_linked, avoids, has_bare_loop, is_right, is_arrangement,

@@ -4,6 +4,7 @@ part proofs/layout, proofs/witness
 
 import ../rules { Interval, overlap }
 import ./blocks { Blocks, deciders_differ, interval_shares_deciders, sides_are_siblings }
+import ./gaps { lie_within }
 
 // The arrangement in which, of any two deciding blocks, the one of lower rank comes first.
 internal fn lay_out(intervals: [Interval], blocks: Blocks, ranks: [Int]) -> List<Interval> {
@@ -11,6 +12,7 @@ internal fn lay_out(intervals: [Interval], blocks: Blocks, ranks: [Int]) -> List
   claim never panics
   claim terminates
   claim is_laid_out(blocks, ranks, result)
+  claim lie_within(result, blocks.of_point.size)
 
   keys = List.filled_by(blocks.all.size, at => key_of(blocks, ranks, at))
   offsets = offsets_of(blocks, keys)
@@ -93,6 +95,7 @@ fn places_of(blocks: Blocks, offsets: [Int]) -> List<Int> {
   proved require stay_inside(blocks, offsets)
   claim never panics
   claim follow_offsets(blocks, offsets, result)
+  claim every place in result { 0 <= place < result.size }
 
   var starts = List.filled(offsets.size, 0)
   for at in 1..offsets.size {

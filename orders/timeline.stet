@@ -16,6 +16,7 @@ import ../rules {
   one_ends_at, overlap,
 }
 import ./blocks { Blocks, deciders_decide, deciders_differ, keeps_runs }
+import ./gaps { lie_within }
 import ./layout { is_laid_out, lay_out, layout_for }
 import ./ranking { Ranking, can_rank, is_circle, keeps_edges, rank }
 
@@ -30,6 +31,7 @@ pub type Timeline {
   pub readonly orders: ProofOnly<List<(Int, Int)>>,
 }
   claim is_solution(@placed.size, @pairs, @orders, @placed), @found.size == @placed.size
+  claim lie_within(@placed, 1 << 30)
   claim @blocks.intervals == @found, are_blocks_for(@pairs, @blocks)
   claim @ranking.ranks.size == @blocks.all.size, are_edges_of(@blocks, @orders, @ranking.edges)
 

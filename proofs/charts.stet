@@ -1,0 +1,63 @@
+// Shows that the intervals from each of the four calls can be fitted to a page that's wide enough,
+// and that the bars still fit the pairs and keep the orders.
+
+part of proved
+
+pub fn chart_of(node_count: Size, pairs: [(Int, Int)], width: Int) -> List<Interval>? {
+  claim if succeeds and result is some(bars) { is_arrangement(node_count, pairs, bars) }
+  claim if fails ChartError(error) { error is not :bad_interval(_) }
+
+  :intervals(intervals) = arrange(node_count, pairs) else return none
+  fit_to_width(intervals, width)
+}
+
+pub fn named_chart_of<Node: Key + Copy>(
+  nodes: [Node],
+  pairs: [(Node, Node)],
+  width: Int,
+) -> List<Interval>? {
+  claim if succeeds and result is some(bars) { is_arrangement_by_name(nodes, pairs, bars) }
+  claim if fails ChartError(error) { error is not :bad_interval(_) }
+
+  :intervals(intervals) = arrange_named(nodes, pairs) else return none
+  fit_to_width(intervals, width)
+}
+
+pub fn chart_with_orders(
+  node_count: Size,
+  pairs: [(Int, Int)],
+  orders: [(Int, Int)],
+  width: Int,
+) -> List<Interval>? {
+  claim if succeeds and result is some(bars) { is_solution(node_count, pairs, orders, bars) }
+  claim if fails ChartError(error) { error is not :bad_interval(_) }
+
+  :timeline(timeline) = arrange_with_orders(node_count, pairs, orders) else return none
+  fit_to_width(timeline.intervals(), width)
+}
+
+pub fn named_chart_with_orders<Node: Key + Copy>(
+  nodes: [Node],
+  pairs: [(Node, Node)],
+  orders: [(Node, Node)],
+  width: Int,
+) -> List<Interval>? {
+  claim if succeeds and result is some(bars) {
+    is_solution(nodes.size, by_position(nodes, pairs), by_position(nodes, orders), bars)
+  }
+
+  claim if fails ChartError(error) { error is not :bad_interval(_) }
+
+  :timeline(timeline) = arrange_named_with_orders(nodes, pairs, orders) else return none
+  fit_to_width(timeline.intervals(), width)
+}
+
+// A generic function is only proved for the types that the package gives it.
+pub fn chart_each_type_of_name(width: Int) {
+  _ = named_chart_of<Int>([], [], width)
+  _ = named_chart_of<Text>([], [], width)
+  _ = named_chart_of<Str>([], [], width)
+  _ = named_chart_with_orders<Int>([], [], [], width)
+  _ = named_chart_with_orders<Text>([], [], [], width)
+  _ = named_chart_with_orders<Str>([], [], [], width)
+}
