@@ -84,3 +84,24 @@ END
 
 stet release
 test "$(out/main)" = "2 intervals"
+
+# A caller's claim can rely on those of `fit_to_width`.
+cat > src/main.stet <<'END'
+import local/overlaps { Interval }
+
+fn margins(intervals: [Interval], width: Int) -> List<Int> {
+  claim if succeeds { result.all(margin => 0 <= margin < width) }
+  claim never panics
+
+  overlaps.fit_to_width(intervals, width).map(bar => width - 1 - bar.last)
+}
+
+fn main() {
+  if overlaps.arrange(3, [(0, 1), (1, 2)]) is :intervals(intervals) {
+    Console.print("{margins(intervals, 10)}")
+  }
+}
+END
+
+stet release
+test "$(out/main)" = "[5, 0, 0]"
