@@ -179,13 +179,13 @@ page too. To draw a few nodes at the scale of the whole site, fit them all and t
 Time grows in step with the nodes, whatever the width. 500,000 nodes took under 10 milliseconds.
 
 ## If your program has claims
-Your own claims can rely on those of all four calls, with names of your own type too. Any claim,
+Your own claims can rely on those of all five calls, with names of your own type too. Any claim,
 even one about something else, makes your first release prove the search again. That takes about
 half a minute, or over a minute with orders, and writes proofs/found/ for you to commit.
 
-A release refuses any call under `must not panic` or `must terminate`, since those lines don't go
-by this package's claims. Write `claim never panics` and `claim terminates` on the function that
-makes the call instead. `must only panic explicitly` works.
+A release refuses the four `arrange` calls under `must not panic` or `must terminate`, since those
+lines don't go by this package's claims. Write `claim never panics` and `claim terminates` on the
+function that makes the call instead. `must only panic explicitly` works.
 
 ## What's proved, checked and tested
 **Proved,** of `arrange` and `arrange_named`. The claims are in overlaps.stet, and rules.stet and
@@ -219,6 +219,16 @@ named nodes they speak of each name's position in your list.
 - Pairs and orders that came from real intervals are never refused, and no verdict goes against
   those intervals (proofs/orders.stet).
 
+**Proved,** of `fit_to_width`. chart_rules.stet defines the terms.
+- A chart with any bars begins at the first column and ends at the last. No bar goes outside them,
+  and each is at least one column wide.
+- Each bar has just the columns that the rule above gives it.
+- Whichever call your intervals came from, two bars overlap exactly when their nodes are linked, and
+  the bars keep every order (proofs/charts.stet).
+- A call always ends and never panics. It fails just as the table above says, with the first error
+  that applies, and the width that `:too_narrow` asks for works. Intervals that this package gave
+  you never get `:bad_interval`.
+
 **Where the proofs stop.**
 - The named calls are proved for names that are `Int`, `Text` or `Str`. Other keys go through the
   same code, but translating them to numbers and back is only tested, with one record type, unless
@@ -244,7 +254,9 @@ types of names that they cover. The first `stet add` on a machine can take over 
   nodes, or a node and itself, is preferred to any other conflict. That's run on small graphs, where
   a slow model also judges the conflicts and the verdicts.
 - That with names, orders leave a loop, a triple, or intervals that already keep them as they were.
+- That for this package's intervals, a width is too narrow only when sharing it would leave a node
+  with no column. A slow model judges that, and the bars, on graphs of 5 and 40 nodes.
 - The wording of the errors.
 - That a program which adds the package can be released, with or without claims of its own.
-- Speed. The tests run graphs of a million nodes, and lists of half a million orders, and print
-  their times, but set no limit on them.
+- Speed. The tests run graphs of a million nodes, and lists of half a million orders or bars, and
+  print their times, but set no limit on them.
