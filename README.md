@@ -171,10 +171,14 @@ next begins. A bar goes from the beginning of its first point to the end of its 
 |-|-|
 | `:bad_width` | The width isn't from 1 to 2^30. That's an error even with no nodes. |
 | `:bad_interval(i)` | Interval `i` is the first that runs backward, or has an end outside 0 to 2^30 - 1. Only a list of your own can have one. |
-| `:too_narrow(needed)` | The line has more points than the page has columns, so a bar would vanish or overlap one that it isn't linked to. `needed` is the least width that works. |
+| `:too_narrow(needed)` | The line has more points than the page has columns. `needed` is the number of points, which is the least width that's accepted. |
 
 The line runs from the lowest point in your list to the highest, so a part of the list fills the
 page too. To draw a few nodes at the scale of the whole site, fit them all and then pick their bars.
+
+Every whole number on that line is a point, and needs a column. For a site's whole list, a narrower
+page would leave some node with none. But a part of the list, your own years, or bars that you've
+already fitted can be refused as too narrow even when there's room for each bar.
 
 Time grows in step with the nodes, whatever the width. 500,000 nodes took under 10 milliseconds.
 
@@ -193,12 +197,13 @@ named_rules.stet define their terms. For `arrange_named` they speak of your own 
 - Every graph gets an answer. A call always ends and never panics, and it fails only for a repeated
   name, an unknown node or too large an input.
 - The error names the first repeated name, or if there's none, the first pair with an unknown node.
-- Every node has an interval, and two overlap exactly when their nodes are linked.
+- Every node has an interval, and two overlap exactly when their nodes are linked. The line's points
+  are numbered from 0 without gaps.
 - A loop has four or more different nodes, each linked to the next, and no shortcut. You get one
   whenever the graph has one.
 - A triple has a path between each pair that avoids the third node and its neighbors.
-- Each of a triple's paths is as short as any that could take its place. So is a loop's way round
-  from its first node to its last but one, among those that avoid the last and its other neighbors.
+- No shorter path could take the place of one of a triple's. No shorter loop without a shortcut
+  passes through a loop's last node and the two next to it.
 - A loop or a triple rules out every arrangement on a line, so pairs that came from real intervals
   are never refused (proved.stet).
 - You get the same kind of answer if you renumber or reorder the nodes, or reorder, flip or repeat
@@ -206,13 +211,14 @@ named_rules.stet define their terms. For `arrange_named` they speak of your own 
 
 **Proved,** of the calls with orders and of `verdict`. order_rules.stet defines the terms, and for
 named nodes they speak of each name's position in your list.
-- A call always ends and never panics. It fails only for a repeated name, an unknown node or too
-  large an input, and reports the first of those in the order that's given above.
+- A call always ends and never panics. It fails only for a repeated name, a pair's unknown node, an
+  order's unknown node or too large an input, and reports the first of those that applies.
 - A timeline's intervals keep every order, and two overlap exactly when their nodes are linked.
 - No arrangement of your pairs keeps all of a conflict's orders, and without any one of them, some
   arrangement keeps the rest. Its positions ascend, and each is the first that its order has.
-- A loop or a triple is a real one. With numbered nodes it's the one that `arrange` gives, and so
-  are the intervals if those keep every order.
+- A loop or a triple is a real one.
+- With numbered nodes, you get the same loop or triple as from `arrange`. You get the same intervals
+  too, if those already keep every order.
 - A verdict is `:before` or `:after` exactly when every arrangement that fits your pairs and orders
   agrees, and `:overlap` exactly when the nodes are linked or the same. A question always ends,
   never panics, and fails just when it names an unknown node.
@@ -222,12 +228,13 @@ named nodes they speak of each name's position in your list.
 **Proved,** of `fit_to_width`. chart_rules.stet defines the terms.
 - A chart with any bars begins at the first column and ends at the last. No bar goes outside them,
   and each is at least one column wide.
-- Each bar has just the columns that the rule above gives it.
+- The columns are shared evenly among the points from your list's lowest to its highest, by the rule
+  under "Fitting a chart to a page". Each bar has just the columns of its points.
 - Whichever call your intervals came from, two bars overlap exactly when their nodes are linked, and
   the bars keep every order (proofs/charts.stet).
-- A call always ends and never panics. It fails just as the table above says, with the first error
-  that applies, and the width that `:too_narrow` asks for works. Intervals that this package gave
-  you never get `:bad_interval`.
+- A call always ends and never panics. It fails exactly when a row of the `ChartError` table
+  applies, and gives the first that does. The width that `:too_narrow` asks for works, and intervals
+  that this package gave you never get `:bad_interval`.
 
 **Where the proofs stop.**
 - The named calls are proved for names that are `Int`, `Text` or `Str`. Other keys go through the
@@ -235,7 +242,7 @@ named nodes they speak of each name's position in your list.
   a claim of yours relies on it.
 - They assume that memory doesn't run out, and take the claims of Stet's own libraries as given.
 - They don't say that the evidence is small. You may get a loop of a million nodes from a graph
-  that also has one of four, and the same goes for a triple's paths.
+  that also has one of four, and the same goes for a triple's paths and for a conflict.
 
 **Checked on every call.** `arrange` also checks its answer against your pairs before it returns it,
 and would panic at a wrong one. That check is proved to accept just the right answers, and to pass.
@@ -247,15 +254,17 @@ loops in search/ and orders/. The proofs that every call gets an answer rule the
 types of names that they cover. The first `stet add` on a machine can take over a minute.
 
 **Only tested.**
-- That the line's points are numbered from 0 without gaps, one for each group of mutually linked
-  nodes that no other node could join. That's run on every graph of six nodes, and on random larger
-  ones, where a slow model also judges the answer's kind and its paths' lengths.
-- That a timeline's points are numbered by the same rule, and that the first order between linked
-  nodes, or a node and itself, is preferred to any other conflict. That's run on small graphs, where
-  a slow model also judges the conflicts and the verdicts.
-- That with names, orders leave a loop, a triple, or intervals that already keep them as they were.
-- That for this package's intervals, a width is too narrow only when sharing it would leave a node
-  with no column. A slow model judges that, and the bars, on graphs of 5 and 40 nodes.
+- That the line has one point for each group of mutually linked nodes that no other node could join.
+  That's run on every graph of six nodes, and on random larger ones, where a slow model also judges
+  the answer's kind and its paths' lengths.
+- That a timeline has one point for each such group too, numbered from 0 without gaps. The widths of
+  its bars, and the width that its chart needs, depend on that. It's run on small graphs, where a
+  slow model also judges the conflicts and the verdicts.
+- That if any order is between linked nodes, or a node and itself, the first such is the conflict.
+- That with names and orders, you get the same loop or triple as from `arrange_named`, and the same
+  intervals if those already keep every order.
+- That for a site's whole list, a width is too narrow only when sharing it would leave a node with
+  no column. A slow model judges that, and the bars, on graphs of 5 and 40 nodes.
 - The wording of the errors.
 - That a program which adds the package can be released, with or without claims of its own.
 - Speed. The tests run graphs of a million nodes, and lists of half a million orders or bars, and
