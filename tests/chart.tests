@@ -78,6 +78,29 @@ test "a caller's own list is fitted from its lowest point to its highest" {
   expect fit_to_width(own, 4) fails :too_narrow(5)
 }
 
+test "years are fitted to a page with fewer columns than there are years" {
+  years = by_hand([(1200, 1500), (1400, 1800)])
+  expect bars(years, 80) == [(0, 39), (26, 79)]
+  expect bars(years, 2) == [(0, 0), (0, 1)]
+  expect fit_to_width(years, 1) fails :too_narrow(601)
+}
+
+test "bars are fitted again to a narrower page" {
+  expect bars(by_hand([(0, 4), (0, 9), (5, 9)]), 5) == [(0, 1), (0, 4), (2, 4)]
+}
+
+test "a page is too narrow if bars would lose their overlap, but not if they never had one" {
+  touching = by_hand([(1200, 1499), (1499, 1800)])
+  expect fit_to_width(touching, 80) fails :too_narrow(601)
+  expect bars(touching, 301) == [(0, 149), (149, 300)]
+  expect bars(by_hand([(1200, 1500), (1501, 1800)]), 80) == [(0, 39), (40, 79)]
+}
+
+test "a page is too narrow if a bar would have no column" {
+  expect fit_to_width(arranged(100, chain(100)), 80) fails :too_narrow(99)
+  expect fit_to_width(by_hand([(0, 0), (98, 98)]), 80) fails :too_narrow(99)
+}
+
 test "a bad width is reported first, then the first bad interval, and then a narrow page" {
   bad = each((3, 2), (-1, 0), (0, 1 << 30), (Int.min_value(), Int.max_value()))
   own = by_hand([(0, 9), bad, (1, 0)])
