@@ -4,7 +4,7 @@
 pub module
 
 import ./links { max_size }
-import ./rules { Interval, one_begins_at, one_ends_at }
+import ./rules { Interval, one_begins_at, one_ends_at, overlap }
 
 pub const max_width = 1 << 30
 
@@ -40,7 +40,27 @@ pub spec fn count_points(intervals: [Interval]) -> Int {
 }
 
 pub spec fn can_fit(intervals: [Interval], width: Int) -> Bool {
-  1 <= width <= 1 << 30 and are_on_line(intervals) and count_points(intervals) <= width
+  1 <= width <= 1 << 30
+    and are_on_line(intervals)
+    and (count_points(intervals) <= width or survives_sharing(intervals, width))
+}
+
+// Once the columns are shared, two intervals have one in common exactly when they overlap. That
+// goes for an interval and itself too, so each has a column.
+pub spec fn survives_sharing(intervals: [Interval], width: Int) -> Bool {
+  every a in intervals {
+    every b in intervals {
+      overlap(a, b)
+        == (max(column_of(intervals, width, a.first), column_of(intervals, width, b.first))
+          < min(column_of(intervals, width, a.last + 1), column_of(intervals, width, b.last + 1)))
+    }
+  }
+}
+
+// The column where a point of the intervals' line begins.
+pub spec fn column_of(intervals: [Interval], width: Int, point: Int) -> Int {
+  point_count = count_points(intervals)
+  if point_count > 0 { (point - lowest_point(intervals)) * width / point_count } else { 0 }
 }
 
 // The column is `point * width / point_count`, rounded down.

@@ -3,6 +3,7 @@
 
 part proofs/charts, proofs/kinds, proofs/named, proofs/orders
 
+import ./chart_rules { are_on_line, shares_evenly }
 import ./named_rules {
   are_distinct, are_known, has_bare_loop_by_name, is_right_by_name, is_arrangement_by_name,
   is_bare_loop_by_name, is_triple_by_name,

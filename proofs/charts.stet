@@ -1,7 +1,25 @@
 // Shows that the intervals from each of the four calls can be fitted to a page that's wide enough,
-// and that the bars still fit the pairs and keep the orders.
+// and that the bars still fit the pairs and keep the orders. It also shows that no good chart is
+// refused.
 
 part of proved
+
+// If sharing the columns gives these bars, and they make a good chart, that's what the caller gets.
+pub fn fit_good_chart(intervals: [Interval], width: Int, bars: [Interval]) -> List<Interval> {
+  proved require 1 <= width <= 1 << 30,
+    are_on_line(intervals),
+    shares_evenly(intervals, width, bars)
+  proved require every bar in bars { bar.first <= bar.last }
+  proved require every a in 0..bars.size {
+    every b in 0..bars.size {
+      overlap(bars[a], bars[b]) == overlap(intervals[a], intervals[b])
+    }
+  }
+
+  claim succeeds and result == bars
+
+  fit_to_width(intervals, width)
+}
 
 pub fn chart_of(node_count: Size, pairs: [(Int, Int)], width: Int) -> List<Interval>? {
   claim if succeeds and result is some(bars) { is_arrangement(node_count, pairs, bars) }

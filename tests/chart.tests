@@ -115,11 +115,12 @@ expect "{ChartError.bad_interval(3)}"
   == "the interval at index 3 runs backward or outside 0 to 1073741823"
 
 // A slow model, which gives each column to the last point that has begun by then. It returns none
-// if that leaves a node with no column.
-fn model_chart(intervals: [Interval], point_count: Int, width: Size) -> List<Interval>? {
+// if that leaves a node with no column, or changes which bars overlap.
+fn model_chart(intervals: [Interval], line: Interval, width: Size) -> List<Interval>? {
+  point_count = line.last - line.first + 1
   var owners = List.filled(width, 0), chart = List<Interval>()
   for point in 0..point_count {
-    for column in point * width / point_count..width { owners[column] = point }
+    for column in point * width / point_count..width { owners[column] = line.first + point }
   }
 
   for interval in intervals {
@@ -128,15 +129,23 @@ fn model_chart(intervals: [Interval], point_count: Int, width: Size) -> List<Int
     chart.push(Interval { first, last })
   }
 
+  for a in 0..chart.size {
+    for b in 0..a {
+      if meet(chart[a], chart[b]) != meet(intervals[a], intervals[b]) { return none }
+    }
+  }
+
   chart
 }
+
+fn meet(a: Interval, b: Interval) -> Bool { a.first <= b.last and b.first <= a.last }
 
 // Holds a timeline's chart to the model, and to the rules in NOTES.md.
 fn expect_right_chart(size: Size, pairs: [(Int, Int)], orders: [(Int, Int)], width: Size) {
   :timeline(timeline) = arrange_with_orders(size, pairs, orders) else return
   intervals = timeline.intervals()
   point_count = Set.of(intervals.map(interval => interval.last)).size
-  expected = model_chart(intervals, point_count, width) else {
+  expected = model_chart(intervals, Interval { first: 0, last: point_count - 1 }, width) else {
     expect fit_to_width(intervals, width) fails ChartError.too_narrow(point_count)
     return
   }
@@ -165,4 +174,38 @@ test "a site of 40 styles gets a right chart at any width" (seed: u64) {
   }
 
   expect_right_chart(40, pairs, orders, 1 + rng.below(120))
+}
+
+fn expect_model_chart(own: [Interval], width: Size) {
+  ends = own.map(interval => interval.first) + own.map(interval => interval.last)
+  line = Interval { first: ends.min() else return, last: ends.max() else return }
+  if model_chart(own, line, width) is some(expected) {
+    expect fit_to_width(own, width) == expected
+  } else {
+    expect fit_to_width(own, width) fails ChartError.too_narrow(line.last - line.first + 1)
+  }
+}
+
+test "any three intervals on a short line are refused only if sharing would spoil their chart" {
+  var possible = List<Interval>()
+  for last in 3..10 {
+    for first in 3..=last { possible.push(Interval { first, last }) }
+  }
+
+  width = each(1..=8)
+  for a in possible {
+    for b in possible {
+      for c in possible { expect_model_chart([a, b, c], width) }
+    }
+  }
+}
+
+test "a caller's own years are refused only if sharing would spoil their chart" (seed: u64) {
+  var rng = random.new(seed)
+  years = List.filled_by(1 + rng.below(12), _ => {
+    first = 1200 + rng.below(300)
+    Interval { first, last: first + rng.below(300) }
+  })
+
+  for _ in 0..5 { expect_model_chart(years, 1 + rng.below(200)) }
 }
