@@ -1,9 +1,7 @@
 # Notes
 
 ## Open questions about the spec
-- What should a width with fewer columns than the line has points get? Sharing the columns would
-  leave a bar with none, against rule 11, and no chart that narrow could keep rule 1. For now it's a
-  width that can't be used, and the error says how many columns are needed.
+None.
 
 ## Rules that must always hold
 1. Two of my intervals overlap exactly when I linked their nodes, and every node gets one. That goes
@@ -21,6 +19,8 @@
 9. I'm told "before" or "after" exactly when every arrangement that fits my pairs and orders agrees.
 10. My fitted chart begins at the first column and ends at the last, and no bar goes outside them.
 11. Every node's bar is at least one column wide.
+12. A width is too narrow for my list only when sharing it would lose a bar or change which bars
+    overlap.
 
 ## Other rules
 - Intervals that only touch overlap, as 0 to 1 and 1 to 2 do.

@@ -161,7 +161,7 @@ fn main() {
 |==   | plain
 |=====| corded
 |  ===| glazed
-the chart needs a width of at least 2
+that width would lose a bar or an overlap, but 2 would work
 ```
 
 If the line has P points, point p begins at column `p * width / P`, rounded down, and runs until the
@@ -171,16 +171,18 @@ next begins. A bar goes from the beginning of its first point to the end of its 
 |-|-|
 | `:bad_width` | The width isn't from 1 to 2^30. That's an error even with no nodes. |
 | `:bad_interval(i)` | Interval `i` is the first that runs backward, or has an end outside 0 to 2^30 - 1. Only a list of your own can have one. |
-| `:too_narrow(needed)` | The line has more points than the page has columns. `needed` is the number of points, which is the least width that's accepted. |
+| `:too_narrow(points)` | Sharing the columns would leave a bar with none, or change which bars overlap. It holds the number of points, since that width always works. A narrower one may too. |
 
 The line runs from the lowest point in your list to the highest, so a part of the list fills the
 page too. To draw a few nodes at the scale of the whole site, fit them all and then pick their bars.
 
-Every whole number on that line is a point, and needs a column. For a site's whole list, a narrower
-page would leave some node with none. But a part of the list, your own years, or bars that you've
-already fitted can be refused as too narrow even when there's room for each bar.
+Every whole number on that line is a point. A site's whole list needs a column for each, since a
+narrower page would leave some node with none. But a part of the list, your own years, or bars that
+you've already fitted often fit in fewer. Then some points get no column, and it depends on the
+width which they are, so a page can be refused though a narrower one works.
 
-Time grows in step with the nodes, whatever the width. 500,000 nodes took under 10 milliseconds.
+Time grows about in step with the nodes, however wide the page or long the line. 500,000 nodes took
+under 10 milliseconds with a column for each point, and about 40 with fewer.
 
 ## If your program has claims
 Your own claims can rely on those of all five calls, with names of your own type too. Any claim,
@@ -213,7 +215,8 @@ named_rules.stet define their terms. For `arrange_named` they speak of your own 
 named nodes they speak of each name's position in your list.
 - A call always ends and never panics. It fails only for a repeated name, a pair's unknown node, an
   order's unknown node or too large an input, and reports the first of those that applies.
-- A timeline's intervals keep every order, and two overlap exactly when their nodes are linked.
+- A timeline's intervals keep every order, and two overlap exactly when their nodes are linked. Its
+  points are numbered from 0 without gaps.
 - No arrangement of your pairs keeps all of a conflict's orders, and without any one of them, some
   arrangement keeps the rest. Its positions ascend, and each is the first that its order has.
 - A loop or a triple is a real one.
@@ -235,6 +238,7 @@ named nodes they speak of each name's position in your list.
 - A call always ends and never panics. It fails exactly when a row of the `ChartError` table
   applies, and gives the first that does. The width that `:too_narrow` asks for works, and intervals
   that this package gave you never get `:bad_interval`.
+- A site's whole list, from any of the calls, is refused if it has more points than columns.
 
 **Where the proofs stop.**
 - The named calls are proved for names that are `Int`, `Text` or `Str`. Other keys go through the
@@ -248,23 +252,22 @@ named nodes they speak of each name's position in your list.
 and would panic at a wrong one. That check is proved to accept just the right answers, and to pass.
 With orders, it runs before the intervals are moved to keep them.
 
-`stet add` reports 1 call of `panic`, 8 unproved guards and 7 loops that may not end, since it
-doesn't go by the claims. They're that check, the lookups that turn numbers back into names, and
-loops in search/ and orders/. The proofs that every call gets an answer rule them all out, for the
-types of names that they cover. The first `stet add` on a machine can take over a minute.
+`stet add` reports 1 call of `panic`, 9 unproved guards and 7 loops that may not end, since it
+doesn't go by the claims. They're that check, the lookups that turn numbers back into names, a sum
+in fitting, and loops in search/ and orders/. The proofs that every call gets an answer rule them
+all out, for the types of names that they cover. The first `stet add` on a machine can take over a
+minute.
 
 **Only tested.**
 - That the line has one point for each group of mutually linked nodes that no other node could join.
   That's run on every graph of six nodes, and on random larger ones, where a slow model also judges
   the answer's kind and its paths' lengths.
-- That a timeline has one point for each such group too, numbered from 0 without gaps. The widths of
-  its bars, and the width that its chart needs, depend on that. It's run on small graphs, where a
-  slow model also judges the conflicts and the verdicts.
+- That a timeline has one point for each such group too. The widths of its bars, and the width that
+  its chart needs, depend on that. It's run on small graphs, where a slow model also judges the
+  conflicts and the verdicts.
 - That if any order is between linked nodes, or a node and itself, the first such is the conflict.
 - That with names and orders, you get the same loop or triple as from `arrange_named`, and the same
   intervals if those already keep every order.
-- That for a site's whole list, a width is too narrow only when sharing it would leave a node with
-  no column. A slow model judges that, and the bars, on graphs of 5 and 40 nodes.
 - The wording of the errors.
 - That a program which adds the package can be released, with or without claims of its own.
 - Speed. The tests run graphs of a million nodes, and lists of half a million orders or bars, and

@@ -9,7 +9,7 @@ import ./rules { Interval, one_begins_at, one_ends_at, overlap }
 pub const max_width = 1 << 30
 
 // `bad_interval` holds the position of the first interval that no arrangement could have, and
-// `too_narrow` the least width that would do, which is a column for each point.
+// `too_narrow` the number of points. That width always works, and a narrower one may.
 pub type ChartError = bad_width | bad_interval(Int) | too_narrow(Int)
 
 ChartError is Shown {
@@ -17,7 +17,8 @@ ChartError is Shown {
     match self {
       :bad_width => "the width isn't from 1 to {max_width}"
       :bad_interval(at) => "the interval at index {at} runs backward or outside 0 to {max_size - 1}"
-      :too_narrow(needed) => "the chart needs a width of at least {needed}"
+      :too_narrow(point_count) =>
+        "that width would lose a bar or an overlap, but {point_count} would work"
     }
   }
 }

@@ -5,7 +5,8 @@
 pub module
 
 import ./chart_rules {
-  are_in_same_order, can_fit, fills_page, is_right_chart_error, max_width, shares_evenly,
+  are_in_same_order, can_fit, count_points, fills_page, is_right_chart_error, max_width,
+  shares_evenly,
 }
 import ./checks { check_answer }
 import ./fitted { Fitted }
@@ -26,6 +27,7 @@ import ./rules {
   is_triple,
 }
 import ./search/answers { search }
+import ./sharing { loses_bar_or_overlap, only_a_loss_spoils, site_needs_every_column }
 
 pub type Answer<Node> = rules.Answer<Node>
 pub type Interval = rules.Interval
@@ -192,6 +194,9 @@ pub fn fit_to_width(intervals: [Interval], width: Int) -> List<Interval> fails C
   claim if succeeds { shares_evenly(intervals, width, result) }
   claim if succeeds { fills_page(result, width) }
   claim if succeeds { are_in_same_order(intervals, result) }
+
+  // A site's whole list needs a column for each point.
+  claim if succeeds and has_no_spare_points(intervals) { count_points(intervals) <= width }
   claim if fails ChartError(error) { is_right_chart_error(intervals, width, error) }
   claim never panics
   claim terminates
@@ -205,11 +210,15 @@ pub fn fit_to_width(intervals: [Interval], width: Int) -> List<Interval> fails C
   highest = intervals.max_by(each => each.last)?.last else return []
   point_count = highest - lowest + 1
 
-  // If two points shared a column, so would two nodes that aren't linked.
-  if width < point_count { fail :too_narrow(point_count) }
-
-  intervals.map(each => Interval {
+  bars = intervals.map(each => Interval {
     first: (each.first - lowest) * width / point_count,
     last: (each.last + 1 - lowest) * width / point_count - 1,
   })
+
+  proof only_a_loss_spoils(intervals, width, bars)
+  proof site_needs_every_column(intervals, width, bars)
+
+  // While each point has a column, nothing can be lost.
+  if width < point_count and loses_bar_or_overlap(intervals, bars) { fail :too_narrow(point_count) }
+  bars
 }

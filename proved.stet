@@ -3,7 +3,7 @@
 
 part proofs/charts, proofs/kinds, proofs/named, proofs/orders
 
-import ./chart_rules { are_on_line, shares_evenly }
+import ./chart_rules { are_on_line, count_points, shares_evenly }
 import ./named_rules {
   are_distinct, are_known, has_bare_loop_by_name, is_right_by_name, is_arrangement_by_name,
   is_bare_loop_by_name, is_triple_by_name,
@@ -11,8 +11,8 @@ import ./named_rules {
 import ./names { by_position, links_match, position }
 import ./order_rules { is_conflict, is_solution }
 import ./overlaps {
-  ChartError, Verdict, arrange, arrange_named, arrange_named_with_orders, arrange_with_orders,
-  fit_to_width,
+  ChartError, Timeline, Verdict, arrange, arrange_named, arrange_named_with_orders,
+  arrange_with_orders, fit_to_width,
 }
 import ./rules {
   Answer, Interval, Triple, are_linked, avoids, has_bare_loop, is_right, is_arrangement,

@@ -11,6 +11,6 @@ test "the demo draws a chart at two widths and refuses a third, as in README.md"
     |==   | plain
     |=====| corded
     |  ===| glazed
-    the chart needs a width of at least 2
+    that width would lose a bar or an overlap, but 2 would work
     """
 }

@@ -31,7 +31,7 @@ pub type Timeline {
   pub readonly orders: ProofOnly<List<(Int, Int)>>,
 }
   claim is_solution(@placed.size, @pairs, @orders, @placed), @found.size == @placed.size
-  claim lie_within(@placed, 1 << 30)
+  claim lie_within(@placed, 1 << 30), has_no_spare_points(@placed)
   claim @blocks.intervals == @found, are_blocks_for(@pairs, @blocks)
   claim @ranking.ranks.size == @blocks.all.size, are_edges_of(@blocks, @orders, @ranking.edges)
 
@@ -85,6 +85,7 @@ pub fn keep_orders(given: Fitted) -> Outcome<Int, Timeline> {
   are_kept = orders.all(((a, b)) => found[a].last < found[b].first)
   placed = if are_kept { copy found } else { lay_out(found, blocks, ranking.ranks) }
   proof layout_is_solution(blocks, pairs, orders, edges, ranking.ranks, placed)
+  proof every_point_is_filled(blocks, pairs, placed)
   :timeline(Timeline {
     placed,
     found,

@@ -70,6 +70,13 @@ pub fn named_chart_with_orders<Node: Key + Copy>(
   fit_to_width(timeline.intervals(), width)
 }
 
+// A site's whole list is refused on a page with fewer columns than it has points.
+pub fn fit_timeline(timeline: Timeline, width: Int) -> List<Interval> {
+  claim succeeds == (1 <= width <= 1 << 30 and count_points(timeline.intervals()) <= width)
+
+  fit_to_width(timeline.intervals(), width)
+}
+
 // A generic function is only proved for the types that the package gives it.
 pub fn chart_each_type_of_name(width: Int) {
   _ = named_chart_of<Int>([], [], width)

@@ -67,7 +67,7 @@ test "a width that's out of range is an error, even with no nodes" {
   expect fit_to_width(arranged(0, []), width) fails :bad_width
 }
 
-test "a page needs a column for each point, however many nodes there are" {
+test "a site needs a column for each point, however many nodes there are" {
   expect fit_to_width(pottery(), 1) fails :too_narrow(2)
   expect fit_to_width(pottery(), 2) == pottery()
 }
@@ -75,7 +75,8 @@ test "a page needs a column for each point, however many nodes there are" {
 test "a caller's own list is fitted from its lowest point to its highest" {
   own = by_hand([(9, 9), (5, 6)])
   expect bars(own, 10) == [(8, 9), (0, 3)]
-  expect fit_to_width(own, 4) fails :too_narrow(5)
+  expect bars(own, 4) == [(3, 3), (0, 0)]
+  expect fit_to_width(own, 2) fails :too_narrow(5)
 }
 
 test "years are fitted to a page with fewer columns than there are years" {
@@ -109,7 +110,9 @@ test "a bad width is reported first, then the first bad interval, and then a nar
 }
 
 expect "{ChartError.bad_width}" == "the width isn't from 1 to 1073741824"
-expect "{ChartError.too_narrow(25)}" == "the chart needs a width of at least 25"
+
+expect "{ChartError.too_narrow(25)}"
+  == "that width would lose a bar or an overlap, but 25 would work"
 
 expect "{ChartError.bad_interval(3)}"
   == "the interval at index 3 runs backward or outside 0 to 1073741823"

@@ -115,6 +115,38 @@ proof fn places_keep_runs(blocks: Blocks, pairs: [(Int, Int)], other: [Interval]
   claim keeps_runs(blocks.intervals, places)
 }
 
+// An arrangement on as many points as the first has a different one of the first's groups at each.
+proof fn every_point_is_filled(blocks: Blocks, pairs: [(Int, Int)], other: [Interval]) {
+  require are_blocks_for(pairs, blocks), overlap_alike(blocks.intervals, other)
+  require lie_within(other, blocks.of_point.size)
+  claim has_no_spare_points(other)
+
+  count = blocks.of_point.size
+  proof unfold has_no_spare_points(other)
+  if count <= 1 { return }
+
+  places = places_in(blocks, pairs, other)
+  places_keep_runs(blocks, pairs, other, places)
+  proof unfold keeps_runs(blocks.intervals, places)
+  prove every point, place in places { 0 <= place < count } by {
+    node = stopping_at(blocks, pairs, point, if point == 0 { 1 } else { 0 })
+    prove covers(other[node], place)
+  }
+
+  pigeonhole_in_range(places, place => place, 0, count)
+  prove every place in 0..count - 1 {
+    one_ends_at(other, place) and one_begins_at(other, place + 1)
+  } by {
+    prove places.has(place) and places.has(place + 1)
+    here = places.find(place) else 0
+    next = places.find(place + 1) else 0
+    ending = other[stopping_at(blocks, pairs, here, next)]
+    beginning = other[stopping_at(blocks, pairs, next, here)]
+    prove covers(ending, places[here]) and not covers(ending, places[next])
+    prove covers(beginning, places[next]) and not covers(beginning, places[here])
+  }
+}
+
 // Each block is ranked by where the solution puts its first point.
 proof fn solution_gives_ranking(
   blocks: Blocks,
