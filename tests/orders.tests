@@ -101,6 +101,19 @@ test "a pair's unknown node is reported first, then an order's, and then the siz
   expect arrange_with_orders((1 << 30) + 1, ring(4), [(0, 2)]) fails :too_large
 }
 
+test "every count that's out of range gets the same error, with or without orders" {
+  count = each(-1, 1_073_741_825, Int.min_value(), Int.max_value())
+  expect arrange(count, []) fails :too_large
+  expect arrange_with_orders(count, [], []) fails :too_large
+}
+
+test "an unknown node is reported before a negative count" {
+  count = each(-1, Int.min_value())
+  expect arrange(count, [(0, 1)]) fails :unknown_node(0)
+  expect arrange_with_orders(count, [(0, 1)], [(0, 1)]) fails :unknown_node(0)
+  expect arrange_with_orders(count, [], [(0, 1)]) fails :unknown_in_order(0)
+}
+
 expect judged_fit(0, [], [])
 expect "{OrderError.unknown_in_order(3)}" == "the order at index 3 names a node that doesn't exist"
 expect "{OrderError.too_many_orders}" == "there are more than 1073741824 orders"
