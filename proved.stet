@@ -1,7 +1,7 @@
 // This file is only here for its proofs, which show that a refusal is a real one. The definitions
 // in rules.stet say what evidence looks like, and these say that it rules out every arrangement.
 
-part proofs/charts, proofs/kinds, proofs/named, proofs/orders
+part proofs/charts, proofs/kinds, proofs/named, proofs/numbers, proofs/orders
 
 import ./chart_rules { are_on_line, count_points, shares_evenly }
 import ./named_rules {
@@ -11,12 +11,12 @@ import ./named_rules {
 import ./names { by_position, links_match, position }
 import ./order_rules { is_conflict, is_solution }
 import ./overlaps {
-  ChartError, Timeline, Verdict, arrange, arrange_named, arrange_named_with_orders,
+  ChartError, InputError, Timeline, Verdict, arrange, arrange_named, arrange_named_with_orders,
   arrange_with_orders, fit_to_width,
 }
 import ./rules {
-  Answer, Interval, Triple, are_linked, avoids, has_bare_loop, is_right, is_arrangement,
-  is_bare_loop, is_path, is_triple, overlap,
+  Answer, Interval, Triple, are_in_range, are_linked, avoids, has_bare_loop, is_right,
+  is_arrangement, is_bare_loop, is_path, is_triple, overlap,
 }
 
 // Pairs that came from real intervals are never refused, whatever those intervals were.
