@@ -21,6 +21,7 @@ None.
 11. Every node's bar is at least one column wide.
 12. A width is too narrow for my list only when sharing it would lose a bar or change which bars
     overlap.
+13. Whatever count I give, a bad one gets an error that I can catch.
 
 ## Other rules
 - Intervals that only touch overlap, as 0 to 1 and 1 to 2 do.
@@ -32,8 +33,8 @@ None.
 - A conflict needn't be the smallest. But if any order is between two linked nodes, or a node and
   itself, the first such order is the conflict. A repeated order goes by its first position.
 - If the input has several faults, a repeated name is reported first, then a pair's unknown node,
-  then an order's, then too many orders, then too many nodes or pairs. Of several of one kind, it's
-  the first. A fault is reported even if the pairs can't fit.
+  then an order's, then too many orders, then a bad count or too many pairs. Of several of one kind,
+  it's the first. A fault is reported even if the pairs can't fit.
 - The points of the line are numbered from 0 without gaps, one for each group of mutually linked
   nodes that no other node could join.
 - The same lists of nodes, pairs and orders always give the same answer. Shuffling them may give

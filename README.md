@@ -50,7 +50,8 @@ The intervals are one arrangement that fits, and there are usually others. Overl
 how long anything lasted, or which end of the line came first.
 
 A call fails with `:unknown_node(i)` if pair `i` names a node that doesn't exist, with
-`:repeated_node(i)` if name `i` was listed before, or with `:too_large` past 2^30 nodes or pairs.
+`:repeated_node(i)` if name `i` was listed before, or with `:too_large` if the number of nodes or
+pairs isn't from 0 to 2^30. The count can be any `Int`, and a negative one gets `:too_large` too.
 
 Time grows about in step with the input. A million nodes with up to ten million pairs took about 2
 seconds for intervals or a loop, and up to 11 seconds for a triple.
@@ -197,7 +198,9 @@ function that makes the call instead. `must only panic explicitly` works.
 **Proved,** of `arrange` and `arrange_named`. The claims are in overlaps.stet, and rules.stet and
 named_rules.stet define their terms. For `arrange_named` they speak of your own names and pairs.
 - Every graph gets an answer. A call always ends and never panics, and it fails only for a repeated
-  name, an unknown node or too large an input.
+  name, an unknown node, a negative count or too large an input.
+- A count outside 0 to 2^30 gets an error, whatever `Int` it is, and with orders too. That's
+  `:too_large`, unless a fault that's reported first applies (proofs/numbers.stet).
 - The error names the first repeated name, or if there's none, the first pair with an unknown node.
 - Every node has an interval, and two overlap exactly when their nodes are linked. The line's points
   are numbered from 0 without gaps.
@@ -214,7 +217,7 @@ named_rules.stet define their terms. For `arrange_named` they speak of your own 
 **Proved,** of the calls with orders and of `verdict`. order_rules.stet defines the terms, and for
 named nodes they speak of each name's position in your list.
 - A call always ends and never panics. It fails only for a repeated name, a pair's unknown node, an
-  order's unknown node or too large an input, and reports the first of those that applies.
+  order's unknown node or a size that's out of range, and reports the first of those that applies.
 - A timeline's intervals keep every order, and two overlap exactly when their nodes are linked. Its
   points are numbered from 0 without gaps.
 - No arrangement of your pairs keeps all of a conflict's orders, and without any one of them, some

@@ -9,6 +9,7 @@ pub const max_size = 1 << 30
 
 // `unknown_node` holds the position of the first pair that names a node that doesn't exist, and
 // `repeated_node` the position of the first name in a list of nodes that's there already.
+// `too_large` is for a negative count too, since a new case would break a caller's `match`.
 pub type InputError = unknown_node(Int) | repeated_node(Int) | too_large
 
 InputError is Shown {
@@ -16,19 +17,20 @@ InputError is Shown {
     match self {
       :unknown_node(at) => "the pair at index {at} names a node that doesn't exist"
       :repeated_node(at) => "the node at index {at} has the same name as an earlier one"
-      :too_large => "there are more than {max_size} nodes or pairs"
+      :too_large => "the number of nodes or pairs isn't from 0 to {max_size}"
     }
   }
 }
 
-// The error names the first pair that has an unknown node. If there's none, the input is too large.
+// The error names the first pair that has an unknown node. If there's none, a size is out of range.
 pub spec fn is_right_error(node_count: Int, pairs: [(Int, Int)], error: InputError) -> Bool {
   match error {
     :unknown_node(at) => 0 <= at < pairs.size
       and are_in_range(node_count, pairs[..at])
       and not (0 <= pairs[at].0 < node_count and 0 <= pairs[at].1 < node_count)
     :repeated_node(_) => false
-    :too_large => are_in_range(node_count, pairs) and max(node_count, pairs.size) > max_size
+    :too_large => are_in_range(node_count, pairs)
+      and (not (0 <= node_count <= max_size) or pairs.size > max_size)
   }
 }
 
@@ -43,8 +45,9 @@ pub type Links { pub readonly pairs: [(Int, Int)], pub readonly graph: Graph }
     @graph.successors(pair.0).has(u32(pair.1)) and @graph.successors(pair.1).has(u32(pair.0))
   }
 
-pub fn Links.new(node_count: Size, pairs: [(Int, Int)]) -> Links {
-  claim succeeds == (are_in_range(node_count, pairs) and max(node_count, pairs.size) <= max_size)
+pub fn Links.new(node_count: Int, pairs: [(Int, Int)]) -> Links {
+  claim succeeds
+    == (are_in_range(node_count, pairs) and 0 <= node_count <= max_size and pairs.size <= max_size)
   claim if succeeds {
     result.graph.node_count == node_count and result.pairs == pairs
   }
@@ -52,11 +55,12 @@ pub fn Links.new(node_count: Size, pairs: [(Int, Int)]) -> Links {
   claim if fails InputError(error) { is_right_error(node_count, pairs, error) }
 
   if find_stray(node_count, pairs) is some(at) { fail InputError.unknown_node(at) }
-  network = Network.undirected(node_count, pairs) else fail InputError.too_large
+  count = Size.of(node_count) else fail InputError.too_large
+  network = Network.undirected(count, pairs) else fail InputError.too_large
   Links { pairs, graph: network.graph }
 }
 
 // The position of the first pair that names a node that doesn't exist.
-pub fn find_stray(node_count: Size, pairs: [(Int, Int)]) -> Int? {
+pub fn find_stray(node_count: Int, pairs: [(Int, Int)]) -> Int? {
   pairs.find_where(((a, b)) => not (0 <= a < node_count and 0 <= b < node_count))
 }

@@ -46,8 +46,9 @@ pub type ChartError = chart_rules.ChartError
 
 // Gives each of the nodes `0..node_count` an interval, so that two overlap exactly when they're one
 // of the pairs, or else shows why that can't be done. A pair may be in either order or repeated.
-pub fn arrange(node_count: Size, pairs: [(Int, Int)]) -> Answer<Int> fails InputError {
-  claim succeeds == (are_in_range(node_count, pairs) and max(node_count, pairs.size) <= max_size)
+pub fn arrange(node_count: Int, pairs: [(Int, Int)]) -> Answer<Int> fails InputError {
+  claim succeeds
+    == (are_in_range(node_count, pairs) and 0 <= node_count <= max_size and pairs.size <= max_size)
   claim if succeeds { is_right(node_count, pairs, result) }
   claim if succeeds { has_shortest_paths(node_count, pairs, result) }
   claim if succeeds {
@@ -94,14 +95,15 @@ pub fn arrange_named<Node: Key + Copy>(nodes: [Node], pairs: [(Node, Node)]) -> 
 // Like `arrange`, but for each order (a, b) the intervals have a end before b begins. If the pairs
 // fit and the orders can't all be kept, it shows which of them conflict. An order may be repeated.
 pub fn arrange_with_orders(
-  node_count: Size,
+  node_count: Int,
   pairs: [(Int, Int)],
   orders: [(Int, Int)],
 ) -> OrderedAnswer fails InputError | OrderError {
   claim succeeds
     == (are_in_range(node_count, pairs)
       and are_in_range(node_count, orders)
-      and max(node_count, max(pairs.size, orders.size)) <= max_size)
+      and 0 <= node_count <= max_size
+      and max(pairs.size, orders.size) <= max_size)
   claim if succeeds {
     match result {
       :timeline(found) => found.is_for(node_count, pairs, orders)
