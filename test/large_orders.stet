@@ -1,13 +1,16 @@
 // Runs large inputs with known orders through the built package, checks the answers, and prints how
 // long each took.
 
-import overlaps { Interval, OrderedAnswer, Timeline }
+import overlaps { Interval, OrderedAnswer, Timeline, Verdict }
 import random
 
 type Pairs = List<(Int, Int)>
 data Wrong { what: Text }
 
 const size = 500_000
+
+// This is for arranging a site and comparing one node with all the others.
+const time_limit = 10s
 
 fn check(what: Str, is_right: Bool) {
   if not is_right { fail Wrong { what } }
@@ -54,6 +57,45 @@ fn run_backward_row() {
   answer = overlaps.arrange_named_with_orders(names, [], named_orders)
   report("the row by name", start)
   check("the named row", answer is :timeline(named) and named.intervals() == expected)
+}
+
+// Asking about each node in turn could take many minutes, so this gives up at the limit.
+fn ask_each(
+  title: Str,
+  count: Size,
+  ask: fn(Int) -> Verdict fails overlaps.UnknownNode,
+) -> List<Verdict> {
+  start = Clock.monotonic()
+  List.filled_by(count, other => {
+    check("{title}, at node {other}", Clock.monotonic() - start < time_limit)
+    ask(other)
+  })
+}
+
+fn check_time(title: Str, start: MonotonicTime) {
+  report(title, start)
+  check("the time of {title}", Clock.monotonic() - start < time_limit)
+}
+
+// Each node of the row is ordered before the one that's listed before it.
+fn compare_with_row(title: Str, row: [Int], at: Int) {
+  orders = List.filled_by(size - 1, i => (row[i + 1], row[i]))
+  var expected = List<Verdict>.filled(size, :overlap)
+  for node in row[..at] { expected[node] = :before }
+  for node in row[at + 1..] { expected[node] = :after }
+
+  start = Clock.monotonic()
+  answer = overlaps.arrange_with_orders(size, [], orders)
+  :timeline(timeline) = answer else fail Wrong { what: title }
+  check(title, ask_each(title, size, other => timeline.verdict(row[at], other)) == expected)
+  check_time("arranging {title}, and comparing item {at} with all", start)
+}
+
+fn compare_with_rows() {
+  var rng = random.new(3), row = List.filled_by(size, node => node)
+  compare_with_row("a row", row, size / 2)
+  rng.shuffle(edit row)
+  compare_with_row("a shuffled row", row, size / 2)
 }
 
 // Numbers the intervals at random, and gives true orders between those that are listed within
@@ -106,6 +148,7 @@ fn ask_about_every_two() {
 
 fn main() {
   run_backward_row()
+  compare_with_rows()
   run_site("band", List.filled_by(size, at => Interval { first: at, last: at + 8 }), size)
 
   // Short intervals make many small pieces, and a few long ones gather those into larger blocks.
