@@ -89,13 +89,39 @@ fn compare_with_row(title: Str, row: [Int], at: Int) {
   :timeline(timeline) = answer else fail Wrong { what: title }
   check(title, ask_each(title, size, other => timeline.verdict(row[at], other)) == expected)
   check_time("arranging {title}, and comparing item {at} with all", start)
+
+  names = List.filled_by(size, node => "layer {node}")
+  named_orders = orders.map(((a, b)) => (names[a], names[b]))
+  named_start = Clock.monotonic()
+  named_answer = overlaps.arrange_named_with_orders(names, [], named_orders)
+  :timeline(named) = named_answer else fail Wrong { what: title }
+  check(
+    title,
+    ask_each(title, size, other => named.verdict(names[row[at]], names[other])) == expected,
+  )
+  check_time("the same by name", named_start)
 }
 
 fn compare_with_rows() {
   var rng = random.new(3), row = List.filled_by(size, node => node)
   compare_with_row("a row", row, size / 2)
+  compare_with_row("a row", row, 0)
+  compare_with_row("a reversed row", row.reversed(), 0)
   rng.shuffle(edit row)
   compare_with_row("a shuffled row", row, size / 2)
+}
+
+// Whatever the site's shape, this has to be quick. Some of the verdicts are then asked for singly.
+fn compare_with_all(title: Str, timeline: Timeline, node: Int) {
+  count = timeline.intervals().size
+  start = Clock.monotonic()
+  verdicts = ask_each(title, count, other => timeline.verdict(node, other))
+  check_time("comparing a node of {title} with all", start)
+
+  check("the number of verdicts of {title}", verdicts.size == count)
+  for other in 0..count by count / 100 {
+    check("a verdict of {title}", verdicts[other] == timeline.verdict(node, other))
+  }
 }
 
 // Numbers the intervals at random, and gives true orders between those that are listed within
@@ -117,6 +143,7 @@ fn run_site(title: Str, listed: [Interval], reach: Size) {
   check("the overlaps of {title}", overlaps_of(found) == pairs)
   check("the orders of {title}", orders.all(((a, b)) => found[a].last < found[b].first))
   check("the verdicts of {title}", orders[..100].all(((a, b)) => timeline.verdict(b, a) is :after))
+  for node in [nodes[0], nodes[nodes.size / 2]] { compare_with_all(title, timeline, node) }
 
   answer =
     run("{title} with a false order", real.size, pairs, orders + [(orders[0].1, orders[0].0)])
@@ -164,6 +191,10 @@ fn main() {
   nested =
     List.filled_by(4_000, at => Interval { first: if at % 2 == 0 { at } else { 0 }, last: at })
   run_site("nested", nested, 4_000)
+
+  // The first node is inside 2,000 blocks, and none of them should cost a pass over the whole site.
+  beside = List.filled_by(size - 4_000, at => Interval { first: 4_000 + at, last: 4_000 + at })
+  run_site("nested beside points", nested + beside, 4_000)
 
   // Two long intervals cross, with a third of the points under each and a third under both.
   points = List.filled_by(size - 2, at => Interval { first: at, last: at })
