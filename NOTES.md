@@ -22,6 +22,7 @@ None.
 12. A width is too narrow for my list only when sharing it would lose a bar or change which bars
     overlap.
 13. Whatever count I give, a bad one gets an error that I can catch.
+14. Asking about all the nodes at once gives the same verdicts as asking about each.
 
 ## Other rules
 - Intervals that only touch overlap, as 0 to 1 and 1 to 2 do.

@@ -117,6 +117,10 @@ empty.
 | `:after` | `b` ends before `a` begins in every one. |
 | `:open` | Some have it one way, and some the other. |
 
+To compare one node with all, call `timeline.verdicts(a)`. It returns a list with the verdict of
+`a` against each node, in the nodes' order, so those that are certainly before `a` have `:after`.
+On a large site, that's far quicker than asking about each.
+
 These calls can fail with an `InputError` as the others do, or with an `OrderError`. That's
 `:unknown_in_order(i)` if order `i` names a node that doesn't exist, or `:too_many_orders` past 2^30
 of them. A repeated name is reported first, then a pair's unknown node, then an order's, then size.
@@ -124,7 +128,8 @@ A question about a node that doesn't exist fails with `UnknownNode`.
 
 500,000 nodes, four million pairs and 500,000 orders took under 2 seconds, for a timeline or a
 conflict. A question takes time in step with the nodes and orders at most, and asking about every
-two of 300 nodes took 0.2 seconds.
+two of 300 nodes took 0.2 seconds. `verdicts` takes time about in step with them too, and under 0.2
+seconds for 500,000 nodes.
 
 ## Fitting a chart to a page
 `fit_to_width(intervals, width)` takes the list from `:intervals(list)` or `timeline.intervals()`,
@@ -214,8 +219,8 @@ named_rules.stet define their terms. For `arrange_named` they speak of your own 
 - You get the same kind of answer if you renumber or reorder the nodes, or reorder, flip or repeat
   the pairs (proofs/kinds.stet).
 
-**Proved,** of the calls with orders and of `verdict`. order_rules.stet defines the terms, and for
-named nodes they speak of each name's position in your list.
+**Proved,** of the calls with orders, `verdict` and `verdicts`. order_rules.stet defines the terms,
+and for named nodes they speak of each name's position in your list.
 - A call always ends and never panics. It fails only for a repeated name, a pair's unknown node, an
   order's unknown node or a size that's out of range, and reports the first of those that applies.
 - A timeline's intervals keep every order, and two overlap exactly when their nodes are linked. Its
@@ -228,6 +233,7 @@ named nodes they speak of each name's position in your list.
 - A verdict is `:before` or `:after` exactly when every arrangement that fits your pairs and orders
   agrees, and `:overlap` exactly when the nodes are linked or the same. A question always ends,
   never panics, and fails just when it names an unknown node.
+- Asking about all the nodes at once gives one verdict for each, the same as asking about it alone.
 - Pairs and orders that came from real intervals are never refused, and no verdict goes against
   those intervals (proofs/orders.stet).
 
@@ -274,4 +280,4 @@ minute.
 - The wording of the errors.
 - That a program which adds the package can be released, with or without claims of its own.
 - Speed. The tests run graphs of a million nodes, and lists of half a million orders or bars, and
-  print their times, but set no limit on them.
+  print their times. Their only limit is ten seconds for comparing one node with all.

@@ -38,6 +38,22 @@ pub fn NamedTimeline.verdict(self, a: Node, b: Node) -> Verdict fails UnknownNod
   @numbered.verdict(first, second)
 }
 
+// Like `Timeline.verdicts`. They come in the order that the names were listed.
+pub fn NamedTimeline.verdicts(self, a: Node) -> List<Verdict> fails UnknownNode {
+  claim succeeds == @knows(a)
+  claim if succeeds {
+    result.size == @intervals().size and every b, verdict in result {
+      is_right_verdict(result.size, @numbered.pairs, @numbered.orders, @numbers[a], b, verdict)
+    }
+  }
+
+  claim never panics
+  claim terminates
+
+  number = @numbers.get(a) else fail UnknownNode {}
+  @numbered.verdicts(number)
+}
+
 pub fn named_outcome<Node: Key + Copy>(
   nodes: [Node],
   take numbers: Map<Node, Int>,

@@ -11,8 +11,8 @@ import ./named_rules {
 import ./names { by_position, links_match, position }
 import ./order_rules { is_conflict, is_solution }
 import ./overlaps {
-  ChartError, InputError, Timeline, Verdict, arrange, arrange_named, arrange_named_with_orders,
-  arrange_with_orders, fit_to_width,
+  ChartError, InputError, Timeline, UnknownNode, Verdict, arrange, arrange_named,
+  arrange_named_with_orders, arrange_with_orders, fit_to_width,
 }
 import ./rules {
   Answer, Interval, Triple, are_in_range, are_linked, avoids, has_bare_loop, is_right,

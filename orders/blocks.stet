@@ -127,6 +127,28 @@ internal fn Blocks.deciding(self, from: Int, to: Int) -> (Int, Int) {
   if from < to { (front, back) } else { (back, front) }
 }
 
+// For each block, one child of its parent, such that of the two deciding blocks of `point` and any
+// other point, one is the anchor of both.
+internal fn Blocks.anchors(self, point: Int) -> List<Int> {
+  claim never panics
+  claim are_anchors(@all, point, result)
+
+  var of_parent = List.filled(@all.size, 0)
+  for at, block in @all {
+    invariant of_parent.size == @all.size, every child in of_parent { 0 <= child < @all.size }
+    invariant every each in 0..at {
+      if is_anchor(@all, point, each) { of_parent[@all[each].parent] == each }
+    }
+
+    around = @all[block.parent]
+    if at > 0 and block.has(if around.is_rigid { around.first } else { point }) {
+      of_parent[block.parent] = at
+    }
+  }
+
+  @all.map(block => of_parent[block.parent])
+}
+
 // The largest block that has `point` and not `other`.
 internal fn Blocks.side(self, point: Int, other: Int) -> Int {
   proved require @are_two_points(point, other)

@@ -162,6 +162,83 @@ internal fn Ranking.leads(self, from: Int, to: Int) -> Bool {
   false
 }
 
+// Whether each item is its anchor, or a chain of edges leads from it to that. One pass serves all
+// the anchors, since no edge joins items that have different ones.
+internal fn Ranking.leading_to(self, anchors: [Int]) -> List<Bool> {
+  proved require keeps_apart(@ranks.size, @edges, anchors)
+  claim never panics
+  claim result.size == anchors.size and every item, anchor in anchors {
+    if anchors[anchor] == anchor {
+      result[item] == (item == anchor or not can_rank(@ranks.size, @edges + [(anchor, item)]))
+    }
+  }
+
+  var is_reached = List.filled_by(anchors.size, item => anchors[item] == item)
+  for at in reverse 0..@row.size {
+    invariant is_reached.size == anchors.size and every item, flag in is_reached {
+      if anchors[item] == item {
+        flag
+      } else {
+        not flag or must_precede(@ranks.size, @edges, item, anchors[item])
+      }
+    }
+
+    invariant every edge in @edges {
+      if is_reached[edge.1] and @ranks[edge.1] >= at { is_reached[edge.0] }
+    }
+
+    if is_reached[@row[at]] { mark(@earlier[@row[at]], edit is_reached) }
+  }
+
+  prove every item, anchor in anchors {
+    if anchors[anchor] == anchor and not is_reached[item] {
+      can_rank(@ranks.size, @edges + [(anchor, item)])
+    }
+  } by {
+    reached_can_go_first(@ranks, @edges, is_reached, item, anchor)
+  }
+
+  is_reached
+}
+
+// Like `leading_to`, for chains that lead from an item's anchor to it.
+internal fn Ranking.led_from(self, anchors: [Int]) -> List<Bool> {
+  proved require keeps_apart(@ranks.size, @edges, anchors)
+  claim never panics
+  claim result.size == anchors.size and every item, anchor in anchors {
+    if anchors[anchor] == anchor {
+      result[item] == (item == anchor or not can_rank(@ranks.size, @edges + [(item, anchor)]))
+    }
+  }
+
+  var is_reached = List.filled_by(anchors.size, item => anchors[item] == item)
+  for at, item in @row {
+    invariant is_reached.size == anchors.size and every each, flag in is_reached {
+      if anchors[each] == each {
+        flag
+      } else {
+        not flag or must_precede(@ranks.size, @edges, anchors[each], each)
+      }
+    }
+
+    invariant every edge in @edges {
+      if is_reached[edge.0] and @ranks[edge.1] < at { is_reached[edge.1] }
+    }
+
+    if @earlier[item].any(other => is_reached[other]) { is_reached[item] = true }
+  }
+
+  prove every item, anchor in anchors {
+    if anchors[anchor] == anchor and not is_reached[item] {
+      can_rank(@ranks.size, @edges + [(item, anchor)])
+    }
+  } by {
+    reached_can_go_first(@ranks, @edges, is_reached.map(flag => not flag), anchor, item)
+  }
+
+  is_reached
+}
+
 fn mark(items: [Int], edit flags: [Bool]) {
   proved require every item in items { 0 <= item < flags.size }
   claim never panics
@@ -172,6 +249,14 @@ fn mark(items: [Int], edit flags: [Bool]) {
 
 pub spec fn keeps_edges(ranks: [Int], edges: [(Int, Int)]) -> Bool {
   are_in_range(ranks.size, edges) and every edge in edges { ranks[edge.0] < ranks[edge.1] }
+}
+
+// Each item has an anchor, and no edge joins two whose anchors differ.
+pub spec fn keeps_apart(size: Int, edges: [(Int, Int)], anchors: [Int]) -> Bool {
+  anchors.size == size
+    and are_in_range(size, edges)
+    and (every anchor in anchors { 0 <= anchor < size })
+    and every edge in edges { anchors[edge.0] == anchors[edge.1] }
 }
 
 pub spec fn can_rank(size: Int, edges: [(Int, Int)]) -> Bool {

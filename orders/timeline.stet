@@ -15,10 +15,12 @@ import ../rules {
   Interval, are_in_range, are_linked, has_no_spare_points, is_arrangement, one_begins_at,
   one_ends_at, overlap,
 }
-import ./blocks { Blocks, deciders_decide, deciders_differ, keeps_runs }
+import ./blocks {
+  Blocks, are_anchors, deciders_decide, deciders_differ, deciders_share_anchor, keeps_runs,
+}
 import ./gaps { lie_within }
 import ./layout { is_laid_out, lay_out, layout_for }
-import ./ranking { Ranking, can_rank, is_circle, keeps_edges, rank }
+import ./ranking { Ranking, can_rank, is_circle, keeps_apart, keeps_edges, rank }
 
 // Intervals that fit some pairs and keep some orders. `found` is the arrangement of the pairs
 // alone, whose points the blocks are made of.
@@ -54,6 +56,51 @@ pub fn Timeline.verdict(self, a: Int, b: Int) -> Verdict fails UnknownNode {
   proof certain_if_led(self, a, b, from, to)
   proof certain_if_led(self, b, a, to, from)
   if @ranking.leads(from, to) { :before } else if @ranking.leads(to, from) { :after } else { :open }
+}
+
+// The verdict of `a` against each node, in the nodes' order. It takes time about in step with the
+// nodes and orders.
+pub fn Timeline.verdicts(self, a: Int) -> List<Verdict> fails UnknownNode {
+  spec node_count = @intervals().size
+  claim succeeds == (0 <= a < node_count)
+  claim if succeeds {
+    result.size == node_count and every b, verdict in result {
+      is_right_verdict(node_count, @pairs, @orders, a, b, verdict)
+    }
+  }
+
+  claim never panics
+  claim terminates
+
+  if not (0 <= a < @found.size) { fail UnknownNode {} }
+
+  anchors = @blocks.anchors(@found[a].first)
+  proof edges_share_anchors(self, @found[a].first, anchors)
+  leads_to_anchor = @ranking.leading_to(anchors)
+  is_led_from_anchor = @ranking.led_from(anchors)
+
+  var verdicts = List<Verdict>()
+  for b, other in @found {
+    invariant verdicts.size == b and every each, verdict in verdicts {
+      is_right_verdict(node_count, @pairs, @orders, a, each, verdict)
+    }
+
+    if not are_apart(@found[a], other) {
+      verdicts.push(:overlap)
+      continue
+    }
+
+    // One of the two is the anchor, so any chain between them passes through that.
+    (from, to) = edge_of(@blocks, @found[a], other)
+    proof deciders_share_anchor(@blocks, @found[a].first, anchors, @found[a].first, other.first)
+    proof certain_if_led(self, a, b, from, to)
+    proof certain_if_led(self, b, a, to, from)
+    is_before = leads_to_anchor[from] and is_led_from_anchor[to]
+    is_after = leads_to_anchor[to] and is_led_from_anchor[from]
+    verdicts.push(if is_before { :before } else if is_after { :after } else { :open })
+  }
+
+  verdicts
 }
 
 pub fn keep_orders(given: Fitted) -> Outcome<Int, Timeline> {

@@ -29,7 +29,8 @@ pub fn arrange_any_count_with_orders(count: Int, pairs: [(Int, Int)], orders: [(
 pub fn ask_about_any_nodes(timeline: Timeline, a: Int, b: Int) {
   claim never panics
 
-  _ = timeline.verdict(a, b)
+  _ = timeline.verdict(a, b) catch _ {}
+  _ = timeline.verdicts(a)
 }
 
 pub fn fit_to_any_width(first: Int, last: Int, width: Int) {

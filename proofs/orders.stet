@@ -1,4 +1,5 @@
 // Shows that true orders are never refused, and that a verdict never goes against the true history.
+// It also shows that asking about all the nodes gives the verdicts of asking about each.
 
 part of proved
 
@@ -64,11 +65,38 @@ pub fn ask_of_real_named_history<Node: Key + Copy>(
   none
 }
 
+pub fn ask_both_ways(timeline: Timeline, a: Int, b: Int) -> (Verdict, Verdict) {
+  claim succeeds == (0 <= a < timeline.intervals().size and 0 <= b < timeline.intervals().size)
+  claim if succeeds { result.0 == result.1 }
+  claim never panics
+
+  (timeline.verdict(a, b), timeline.verdicts(a)[b])
+}
+
+pub fn ask_both_ways_by_name<Node: Key + Copy>(
+  nodes: [Node],
+  pairs: [(Node, Node)],
+  orders: [(Node, Node)],
+  a: Node,
+  b: Int,
+) -> (Verdict, Verdict)? {
+  require 0 <= b < nodes.size
+  claim if succeeds and result is some(both) { nodes.has(a) and both.0 == both.1 }
+  claim if fails UnknownNode(_) { not nodes.has(a) }
+  claim never panics
+
+  :timeline(timeline) = arrange_named_with_orders(nodes, pairs, orders) else return none
+  (timeline.verdicts(a)[b], timeline.verdict(a, nodes[b]))
+}
+
 // A generic function is only proved for the types that the package gives it.
 pub fn ask_with_each_type_of_name(number: Int, text: Text, borrowed: Str) {
   _ = ask_of_real_named_history<Int>([], [], [], [], number, number)
   _ = ask_of_real_named_history<Text>([], [], [], [], text, text)
   _ = ask_of_real_named_history<Str>([], [], [], [], borrowed, borrowed)
+  _ = ask_both_ways_by_name<Int>([number], [], [], number, 0)
+  _ = ask_both_ways_by_name<Text>([text], [], [], text, 0)
+  _ = ask_both_ways_by_name<Str>([borrowed], [], [], borrowed, 0)
 }
 
 spec fn is_true_of(a: Interval, b: Interval, verdict: Verdict) -> Bool {

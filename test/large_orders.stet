@@ -59,19 +59,6 @@ fn run_backward_row() {
   check("the named row", answer is :timeline(named) and named.intervals() == expected)
 }
 
-// Asking about each node in turn could take many minutes, so this gives up at the limit.
-fn ask_each(
-  title: Str,
-  count: Size,
-  ask: fn(Int) -> Verdict fails overlaps.UnknownNode,
-) -> List<Verdict> {
-  start = Clock.monotonic()
-  List.filled_by(count, other => {
-    check("{title}, at node {other}", Clock.monotonic() - start < time_limit)
-    ask(other)
-  })
-}
-
 fn check_time(title: Str, start: MonotonicTime) {
   report(title, start)
   check("the time of {title}", Clock.monotonic() - start < time_limit)
@@ -87,7 +74,7 @@ fn compare_with_row(title: Str, row: [Int], at: Int) {
   start = Clock.monotonic()
   answer = overlaps.arrange_with_orders(size, [], orders)
   :timeline(timeline) = answer else fail Wrong { what: title }
-  check(title, ask_each(title, size, other => timeline.verdict(row[at], other)) == expected)
+  check(title, timeline.verdicts(row[at]) == expected)
   check_time("arranging {title}, and comparing item {at} with all", start)
 
   names = List.filled_by(size, node => "layer {node}")
@@ -95,10 +82,7 @@ fn compare_with_row(title: Str, row: [Int], at: Int) {
   named_start = Clock.monotonic()
   named_answer = overlaps.arrange_named_with_orders(names, [], named_orders)
   :timeline(named) = named_answer else fail Wrong { what: title }
-  check(
-    title,
-    ask_each(title, size, other => named.verdict(names[row[at]], names[other])) == expected,
-  )
+  check("{title} by name", named.verdicts(names[row[at]]) == expected)
   check_time("the same by name", named_start)
 }
 
@@ -115,7 +99,7 @@ fn compare_with_rows() {
 fn compare_with_all(title: Str, timeline: Timeline, node: Int) {
   count = timeline.intervals().size
   start = Clock.monotonic()
-  verdicts = ask_each(title, count, other => timeline.verdict(node, other))
+  verdicts = timeline.verdicts(node)
   check_time("comparing a node of {title} with all", start)
 
   check("the number of verdicts of {title}", verdicts.size == count)

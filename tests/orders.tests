@@ -74,6 +74,20 @@ test "a question about an unknown node is an error" {
   expect timeline_of(5, star, [(3, 1), (1, 2)]).verdict(a, b) fails UnknownNode {}
 }
 
+test "one node is compared with all, by number or by name" {
+  orders = [(3, 1), (1, 2)]
+  timeline = timeline_of(5, star, orders)
+  expect timeline.verdicts(1) == [:overlap, :overlap, :before, :after, :open]
+  expect timeline.verdicts(each(5, -1)) fails UnknownNode {}
+
+  names = ["oak", "elm", "ash", "yew", "fir"]
+  named_pairs = star.map(((a, b)) => (names[a], names[b]))
+  answer = arrange_named_with_orders(names, named_pairs, [("yew", "elm"), ("elm", "ash")])
+  :timeline(named) = answer else panic("refused")
+  expect named.verdicts("elm") == [:overlap, :overlap, :before, :after, :open]
+  expect named.verdicts("box") fails UnknownNode {}
+}
+
 test "a chain under a long node moves as one, and turns by itself" {
   pairs = star + [(1, 2), (2, 3)]
   free = timeline_of(5, pairs, [(4, 1)])
@@ -152,7 +166,9 @@ fn expect_right_verdicts(size: Size, pairs: [(Int, Int)], orders: [(Int, Int)]) 
   :timeline(timeline) = arrange_with_orders(size, pairs, orders) else return
   model = OrderModel.new(size, pairs)
   for a in 0..size {
-    for b in 0..size { expect timeline.verdict(a, b) == model.verdict(orders, a, b) }
+    expected = List.filled_by(size, b => model.verdict(orders, a, b))
+    for b in 0..size { expect timeline.verdict(a, b) == expected[b] }
+    expect timeline.verdicts(a) == expected
   }
 }
 
@@ -173,6 +189,20 @@ test "real overlaps with a few orders get right verdicts" (seed: u64) {
 
   expect judged_fit(size, pairs, orders)
   expect_right_verdicts(size, pairs, orders)
+}
+
+test "on a site of 60 nodes, asking about all gives the verdicts of asking about each" (seed: u64) {
+  var rng = random.new(seed), orders = Pairs()
+  pairs = random_overlaps(edit rng, 60)
+  for _ in 0..rng.below(40) {
+    order = (rng.below(60), rng.below(60))
+    if arrange_with_orders(60, pairs, orders + [order]) is :timeline(_) { orders.push(order) }
+  }
+
+  timeline = timeline_of(60, pairs, orders)
+  for a in 0..60 {
+    expect timeline.verdicts(a) == List.filled_by(60, b => timeline.verdict(a, b))
+  }
 }
 
 test "one order says which way time runs" {
@@ -213,6 +243,7 @@ test "names of a caller's own type get the answer and the verdicts of their posi
       numbered = timeline_of(7, pairs, orders)
       expect named.intervals() == numbered.intervals()
       for a in 0..7 {
+        expect named.verdicts(names[a]) == numbered.verdicts(a)
         for b in 0..7 {
           expect named.verdict(names[a], names[b]) == numbered.verdict(a, b)
         }

@@ -135,3 +135,39 @@ pub proof fn deciders_differ(blocks: Blocks, a: Int, b: Int) {
 
   sides_are_siblings(blocks, a, b)
 }
+
+// A rigid block's anchor is its first child, and any other's is the child that has the point.
+spec fn is_anchor(all: [Block], point: Int, at: Int) -> Bool {
+  if not (0 < at < all.size and 0 <= all[at].parent < all.size) { return false }
+  around = all[all[at].parent]
+  all[at].has(if around.is_rigid { around.first } else { point })
+}
+
+pub spec fn are_anchors(all: [Block], point: Int, anchors: [Int]) -> Bool {
+  anchors.size == all.size
+    and (every at, anchor in anchors {
+      0 <= anchor < all.size and if is_anchor(all, point, at) { anchor == at }
+    })
+    and every a in 0..all.size {
+      every b in 0..all.size {
+        if all[a].parent == all[b].parent { anchors[a] == anchors[b] }
+      }
+    }
+}
+
+pub proof fn deciders_share_anchor(blocks: Blocks, point: Int, anchors: [Int], a: Int, b: Int) {
+  require are_anchors(blocks.all, point, anchors), blocks.are_two_points(a, b)
+
+  spec for_a = blocks.decider(a, b)
+  spec for_b = blocks.decider(b, a)
+  claim anchors[for_a] == anchors[for_b]
+  claim if a == point { anchors[for_a] == for_a or anchors[for_a] == for_b }
+
+  sides_are_siblings(blocks, a, b)
+  around = blocks.all[blocks.meeting(a, b)]
+  if around.is_rigid {
+    wider_points_meet_there_too(blocks, around.first, min(a, b), max(a, b), around.last)
+    sides_are_siblings(blocks, around.first, around.last)
+    prove is_anchor(blocks.all, point, blocks.side_of(around.first, around.last))
+  }
+}

@@ -268,3 +268,16 @@ proof fn certain_if_led(timeline: Timeline, a: Int, b: Int, from: Int, to: Int) 
     timeline.ranking.edges + [(to, from)],
   )
 }
+
+proof fn edges_share_anchors(timeline: Timeline, point: Int, anchors: [Int]) {
+  require are_anchors(timeline.blocks.all, point, anchors)
+  claim keeps_apart(timeline.blocks.all.size, timeline.ranking.edges, anchors)
+
+  prove every at, edge in timeline.ranking.edges { anchors[edge.0] == anchors[edge.1] } by {
+    a = timeline.found[timeline.orders[at].0]
+    b = timeline.found[timeline.orders[at].1]
+    if not overlap(a, b) {
+      deciders_share_anchor(timeline.blocks, point, anchors, a.first, b.first)
+    }
+  }
+}
