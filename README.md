@@ -53,6 +53,9 @@ A call fails with `:unknown_node(i)` if pair `i` names a node that doesn't exist
 `:repeated_node(i)` if name `i` was listed before, or with `:too_large` if the number of nodes or
 pairs isn't from 0 to 2^30. The count can be any `Int`, and a negative one gets `:too_large` too.
 
+A library of yours that's built for another language can pass on any of this package's errors, as in
+`export fn … fails InputError`.
+
 Time grows about in step with the input. A million nodes with up to ten million pairs took about 2
 seconds for intervals or a loop, and up to 11 seconds for a triple.
 
@@ -279,5 +282,7 @@ minute.
   intervals if those already keep every order.
 - The wording of the errors.
 - That a program which adds the package can be released, with or without claims of its own.
+- That a library of yours can pass each error on to another language. That's run from Python, and
+  only checked for the others.
 - Speed. The tests run graphs of a million nodes, and lists of half a million orders or bars, and
   print their times. Their only limit is ten seconds for comparing one node with all.

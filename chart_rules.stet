@@ -3,8 +3,7 @@
 
 pub module
 
-import ./links { max_size }
-import ./rules { Interval, one_begins_at, one_ends_at, overlap }
+import ./rules { Interval, max_size, one_begins_at, one_ends_at, overlap }
 
 pub const max_width = 1 << 30
 

@@ -1,26 +1,8 @@
 // Turns the caller's pairs into a list of neighbors for each node.
 
 import graph { Graph, Network }
-import ./rules { are_in_range, are_linked }
+import ./rules { InputError, are_in_range, are_linked, max_size }
 import ./search/shapes { is_undirected }
-
-// This is the most nodes, and the most pairs, that a Network can hold.
-pub const max_size = 1 << 30
-
-// `unknown_node` holds the position of the first pair that names a node that doesn't exist, and
-// `repeated_node` the position of the first name in a list of nodes that's there already.
-// `too_large` is for a negative count too, since a new case would break a caller's `match`.
-pub type InputError = unknown_node(Int) | repeated_node(Int) | too_large
-
-InputError is Shown {
-  fn text(self) -> Text {
-    match self {
-      :unknown_node(at) => "the pair at index {at} names a node that doesn't exist"
-      :repeated_node(at) => "the node at index {at} has the same name as an earlier one"
-      :too_large => "the number of nodes or pairs isn't from 0 to {max_size}"
-    }
-  }
-}
 
 // The error names the first pair that has an unknown node. If there's none, a size is out of range.
 pub spec fn is_right_error(node_count: Int, pairs: [(Int, Int)], error: InputError) -> Bool {

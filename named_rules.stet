@@ -1,9 +1,10 @@
 // What an answer or an error means when the nodes have names. These speak only of the caller's own
 // names and pairs, and not of the numbers that the search gives them.
 
-import ./links { InputError, max_size }
 import ./order_rules { OrderError }
-import ./rules { Answer, Interval, Triple, are_linked, avoids, avoids_between_ends, overlap }
+import ./rules {
+  Answer, InputError, Interval, Triple, are_linked, avoids, avoids_between_ends, max_size, overlap,
+}
 
 pub spec fn are_distinct<Node: Equal>(nodes: [Node]) -> Bool {
   every j in 0..nodes.size {

@@ -2,14 +2,13 @@
 
 part proofs/names
 
-import ./links { InputError }
 import ./named_rules {
   are_distinct, are_known, has_bare_loop_by_name, has_shortest_paths_by_name, is_bare_loop_by_name,
   is_path_by_name, is_right_by_name, is_right_error_by_name, is_shortest_by_name, is_triple_by_name,
 }
 import ./rules {
-  Answer, Triple, are_linked, avoids, avoids_between_ends, has_bare_loop, has_shortest_paths,
-  is_bare_loop, is_path, is_right, is_shortest, is_triple,
+  Answer, InputError, Triple, are_linked, avoids, avoids_between_ends, has_bare_loop,
+  has_shortest_paths, is_bare_loop, is_path, is_right, is_shortest, is_triple,
 }
 
 // Each numbered pair holds the positions of that pair's two names.

@@ -3,8 +3,7 @@
 
 pub module
 
-import ./links { max_size }
-import ./rules { Interval, Triple, are_in_range, are_linked, is_arrangement }
+import ./rules { Interval, Triple, are_in_range, are_linked, is_arrangement, max_size }
 
 // A conflict holds the positions, ascending, of orders that can't all hold, with none to spare. A
 // loop or a triple means that the pairs alone can't fit.

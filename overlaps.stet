@@ -10,7 +10,7 @@ import ./chart_rules {
 }
 import ./checks { check_answer }
 import ./fitted { Fitted }
-import ./links { Links, find_stray, is_right_error, max_size }
+import ./links { Links, find_stray, is_right_error }
 import ./named_rules {
   are_distinct, are_known, has_bare_loop_by_name, has_shortest_paths_by_name, is_right_by_name,
   is_right_error_by_name, is_bare_loop_by_name, is_right_order_error_by_name, is_triple_by_name,
@@ -24,7 +24,7 @@ import ./order_rules { Outcome, is_conflict, is_right_order_error, keeps_orders 
 import ./orders/timeline { keep_orders }
 import ./rules {
   are_in_range, has_bare_loop, has_no_spare_points, has_shortest_paths, is_bare_loop, is_right,
-  is_triple,
+  is_triple, max_size,
 }
 import ./search/answers { search }
 import ./sharing { loses_bar_or_overlap, only_a_loss_spoils, site_needs_every_column }
@@ -32,7 +32,7 @@ import ./sharing { loses_bar_or_overlap, only_a_loss_spoils, site_needs_every_co
 pub type Answer<Node> = rules.Answer<Node>
 pub type Interval = rules.Interval
 pub type Triple<Node> = rules.Triple<Node>
-pub type InputError = links.InputError
+pub type InputError = rules.InputError
 
 pub type OrderedAnswer = Outcome<Int, Timeline>
 pub type NamedOrderedAnswer<Node: Key> = Outcome<Node, NamedTimeline<Node>>

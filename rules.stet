@@ -1,5 +1,6 @@
-// What an answer means, in the words of SPEC.md. The claims are written in terms of these spec
-// functions, which the code that finds or checks an answer never calls.
+// What an answer means, in the words of SPEC.md, and the errors for bad input. The claims are
+// written in terms of these spec functions, which the code that finds or checks an answer never
+// calls.
 
 pub module
 
@@ -20,6 +21,24 @@ pub data Triple<Node> {
   a_to_b: List<Node>,
   b_to_c: List<Node>,
   c_to_a: List<Node>,
+}
+
+// This is the most nodes, and the most pairs, that the graph library's Network can hold.
+pub const max_size = 1 << 30
+
+// `unknown_node` holds the position of the first pair that names a node that doesn't exist, and
+// `repeated_node` the position of the first name in a list of nodes that's there already.
+// `too_large` is for a negative count too, since a new case would break a caller's `match`.
+pub type InputError = unknown_node(Int) | repeated_node(Int) | too_large
+
+InputError is Shown {
+  fn text(self) -> Text {
+    match self {
+      :unknown_node(at) => "the pair at index {at} names a node that doesn't exist"
+      :repeated_node(at) => "the node at index {at} has the same name as an earlier one"
+      :too_large => "the number of nodes or pairs isn't from 0 to {max_size}"
+    }
+  }
 }
 
 // Whether the two nodes were given as a pair, in either order.

@@ -2,7 +2,7 @@
 // part isn't yet. To settle more, `pick` some items and then `split` them from the rest of their
 // parts, which takes time in proportion to the number picked.
 
-import ../links { max_size }
+import ../rules { max_size }
 
 pub type Side = front | back
 

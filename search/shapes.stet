@@ -1,7 +1,7 @@
 // What the parts of the search need of the graphs that they pass to each other.
 
 import graph { Graph }
-import ../links { max_size }
+import ../rules { max_size }
 
 // Adds a node with these successors.
 internal inline fn add_row(edit graph: Graph, row: [u32]) {
