@@ -13,3 +13,17 @@ test "intervals are written, read back and fitted, and so are their bars" {
   bars = fit_to_width(json.decode<List<Interval>>(saved), 10)
   expect json.encode(bars) == `[{"first":0,"last":4},{"first":0,"last":9},{"first":5,"last":9}]`
 }
+
+test "any intervals are written as just their two ends, and read back as they were" (
+  intervals: List<Interval>,
+) {
+  objects = intervals.map(each => "\{\"first\":{each.first},\"last\":{each.last}}")
+  saved = json.encode(intervals)
+  expect saved == "[{objects.join(",")}]"
+  expect json.decode<List<Interval>>(saved) == intervals
+}
+
+test "an end that's missing or isn't a whole number is refused, and never guessed at" {
+  saved = each(`{"first":1}`, `{"last":1}`, `{"first":1,"last":1.5}`, `{"first":null,"last":1}`)
+  expect json.decode<Interval>(saved) fails json.Error { .. }
+}
