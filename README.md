@@ -193,6 +193,12 @@ width which they are, so a page can be refused though a narrower one works.
 Time grows about in step with the nodes, however wide the page or long the line. 500,000 nodes took
 under 10 milliseconds with a column for each point, and about 40 with fewer.
 
+## Saving intervals and bars
+`json.encode(intervals)` writes each interval or bar as an object, as in `[{"first":0,"last":1}]`,
+and `json.decode<List<Interval>>(text)` reads them back. Reading takes any whole numbers as the
+ends, and leaves it to `fit_to_width` to refuse a bad interval. A timeline can't be saved, so
+arrange again to get verdicts.
+
 ## If your program has claims
 Your own claims can rely on those of all five calls, with names of your own type too. Any claim,
 even one about something else, makes your first release prove the search again. That takes about
@@ -281,6 +287,7 @@ minute.
 - That with names and orders, you get the same loop or triple as from `arrange_named`, and the same
   intervals if those already keep every order.
 - The wording of the errors.
+- The form of the JSON, and that it reads back as it was.
 - That a program which adds the package can be released, with or without claims of its own.
 - That a library of yours can pass each error on to another language. That's run from Python, and
   only checked for the others.

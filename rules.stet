@@ -4,12 +4,16 @@
 
 pub module
 
+import json { Json }
+
 // `intervals` has one for each node, in the nodes' order. The other cases are refusals. `bare_loop`
 // lists four or more nodes, each linked to the next and the last to the first, with no shortcut.
 pub type Answer<Node> = intervals(List<Interval>) | bare_loop(List<Node>) | triple(Triple<Node>)
 
 // A stretch of the line. Both ends belong to it, so intervals that only touch do overlap.
 pub data Interval { first: Int, last: Int }
+
+Interval is Json
 
 // Three nodes, and a path between each pair that avoids the third and its neighbors. On a line, one
 // of the three would lie between the others, and their path couldn't get past it. The usual name is
