@@ -12,7 +12,8 @@ export STET_CACHE="$scratch/cache"
 stet new . tool empty
 stet add "$package" local/overlaps
 cat > src/main.stet <<'END'
-import local/overlaps { OrderedAnswer, Verdict }
+import local/overlaps { Interval, OrderedAnswer, Verdict }
+import local/overlaps/chart_rules { count_points }
 import local/overlaps/order_rules { is_conflict, is_right_verdict, is_solution }
 
 data Sample { site: Text, number: Int? }
@@ -45,6 +46,25 @@ fn by_name<Node: Key + Copy>(nodes: [Node], orders: [(Node, Node)], a: Node, b: 
   timeline.verdict(a, b)
 }
 
+fn with_all<Node: Key + Copy>(nodes: [Node], orders: [(Node, Node)], a: Node) -> List<Verdict>? {
+  claim if succeeds and result is some(told) { nodes.has(a) and told.size == nodes.size }
+  claim never panics
+  claim terminates
+
+  :timeline(timeline) = overlaps.arrange_named_with_orders(nodes, [], orders) else return none
+  timeline.verdicts(a)
+}
+
+// A site's whole list is refused on a page with fewer columns than it has points.
+fn points_of_chart(count: Int, orders: [(Int, Int)], width: Int) -> List<Interval>? {
+  claim if succeeds and result is some(intervals) { count_points(intervals) <= width }
+  claim never panics
+
+  :timeline(timeline) = overlaps.arrange_with_orders(count, [], orders) else return none
+  _ = overlaps.fit_to_width(timeline.intervals(), width)
+  copy timeline.intervals()
+}
+
 fn main() {
   a = Sample { site: "trench", number: 1 }
   b = Sample { site: "trench", number: none }
@@ -52,8 +72,10 @@ fn main() {
   Console.print("{by_number(2, [], [(1, 0)]) is some(:after)}")
   Console.print("{by_name<Str>(["ash", "elm"], [], "ash", "elm") is some(:open)}")
   Console.print("{by_name([a, b], [(a, b)], a, b) is some(:before)}")
+  Console.print("{with_all([a, b], [(a, b)], a) is some([:overlap, :before])}")
+  Console.print("{points_of_chart(2, [(1, 0)], 2) is some(_)}")
 }
 END
 
 stet release
-test "$(out/main)" = "$(printf 'true\ntrue\ntrue\ntrue')"
+test "$(out/main)" = "$(printf 'true\ntrue\ntrue\ntrue\ntrue\ntrue')"
