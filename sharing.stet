@@ -75,7 +75,6 @@ pub proof fn site_needs_every_column(intervals: [Interval], width: Int, bars: [I
   }
 
   if not has_no_spare_points(intervals) or count_points(intervals) <= width { return }
-  proof unfold has_no_spare_points(intervals)
   prove one_ends_at(intervals, 0)
   at = intervals.find_where(each => each.last == 0) else 0
   prove bars[at].last < bars[at].first

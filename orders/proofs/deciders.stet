@@ -168,6 +168,5 @@ pub proof fn deciders_share_anchor(blocks: Blocks, point: Int, anchors: [Int], a
   if around.is_rigid {
     wider_points_meet_there_too(blocks, around.first, min(a, b), max(a, b), around.last)
     sides_are_siblings(blocks, around.first, around.last)
-    prove is_anchor(blocks.all, point, blocks.side_of(around.first, around.last))
   }
 }
