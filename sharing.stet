@@ -1,7 +1,8 @@
 // Finds out whether a chart is spoiled when some of the line's points get no column.
 
 import ./chart_rules {
-  are_in_same_order, are_on_line, column_of, count_points, shares_evenly, survives_sharing,
+  are_in_same_order, are_on_line, column_of, count_points, lowest_point, shares_evenly,
+  survives_sharing,
 }
 import ./rules { Interval, has_no_spare_points, one_ends_at }
 
@@ -66,16 +67,13 @@ pub proof fn only_a_loss_spoils(intervals: [Interval], width: Int, bars: [Interv
   }
 }
 
-// Some node has just the first point, which gets no column on a narrower page.
-pub proof fn site_needs_every_column(intervals: [Interval], width: Int, bars: [Interval]) {
+// On a narrower page the first point gets no column, and a site always has a node with just that.
+pub proof fn first_point_is_lost(intervals: [Interval], width: Int) {
   require intervals.size <= 1 << 48, 1 <= width, are_on_line(intervals)
-  require shares_evenly(intervals, width, bars)
-  claim if has_no_spare_points(intervals) and width < count_points(intervals) {
-    has_loss(intervals, bars)
-  }
 
-  if not has_no_spare_points(intervals) or count_points(intervals) <= width { return }
-  prove one_ends_at(intervals, 0)
-  at = intervals.find_where(each => each.last == 0) else 0
-  prove bars[at].last < bars[at].first
+  spec has_lone_first = one_ends_at(intervals, lowest_point(intervals))
+  claim if width < count_points(intervals) and has_no_spare_points(intervals) { has_lone_first }
+  claim if width < count_points(intervals) and has_lone_first {
+    not survives_sharing(intervals, width)
+  }
 }
