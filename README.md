@@ -199,6 +199,9 @@ and `json.decode<List<Interval>>(text)` reads them back. Reading takes any whole
 ends, and leaves it to `fit_to_width` to refuse a bad interval. A timeline can't be saved, so
 arrange again to get verdicts.
 
+If your program already saves a record that holds intervals, its first release after an upgrade may
+ask you to run `stet accept`. What it writes doesn't change.
+
 ## If your program has claims
 Your own claims can rely on those of all five calls, with names of your own type too. Any claim,
 even one about something else, makes your first release prove the search again. That takes about
