@@ -97,6 +97,17 @@ test "a page is too narrow if bars would lose their overlap, but not if they nev
   expect bars(by_hand([(1200, 1500), (1501, 1800)]), 80) == [(0, 39), (40, 79)]
 }
 
+test "a page can be refused though a narrower one works" {
+  touching = by_hand([(0, 2), (2, 4)])
+  expect bars(touching, 2) == [(0, 0), (0, 1)]
+  expect fit_to_width(touching, 3) fails :too_narrow(5)
+  expect bars(touching, 4) == [(0, 1), (1, 3)]
+}
+
+test "the longest line fits the narrowest page" {
+  expect bars(by_hand([(0, 1_073_741_823)]), 1) == [(0, 0)]
+}
+
 test "a page is too narrow if a bar would have no column" {
   expect fit_to_width(arranged(100, chain(100)), 80) fails :too_narrow(99)
   expect fit_to_width(by_hand([(0, 0), (98, 98)]), 80) fails :too_narrow(99)

@@ -74,6 +74,14 @@ test "a question about an unknown node is an error" {
   expect timeline_of(5, star, [(3, 1), (1, 2)]).verdict(a, b) fails UnknownNode {}
 }
 
+test "a timeline of no nodes knows none, and a lone node only overlaps itself" {
+  empty = timeline_of(0, [], [])
+  expect empty.intervals().is_empty()
+  expect empty.verdict(0, 0) fails UnknownNode {}
+  expect empty.verdicts(0) fails UnknownNode {}
+  expect timeline_of(1, [], []).verdicts(0) == [:overlap]
+}
+
 test "one node is compared with all, by number or by name" {
   orders = [(3, 1), (1, 2)]
   timeline = timeline_of(5, star, orders)
@@ -100,6 +108,10 @@ test "a chain under a long node moves as one, and turns by itself" {
 test "an order between linked nodes, or a node and itself, is a conflict by itself" {
   expect arrange_with_orders(3, [(0, 1)], [(2, 0), (1, 0)]) is :conflict([1])
   expect arrange_with_orders(3, [(0, 1)], [(2, 2)]) is :conflict([0])
+}
+
+test "the first order between linked nodes is the conflict, though earlier ones conflict too" {
+  expect arrange_with_orders(3, [(0, 1)], [(0, 2), (2, 0), (1, 0), (2, 2)]) is :conflict([2])
 }
 
 test "pairs that can't fit get the same evidence whatever the orders say" {
@@ -227,6 +239,17 @@ test "a repeated name is reported first, then a pair's unknown name, and then an
   expect arrange_named_with_orders(["ash", "elm", "ash"], pairs, orders) fails :repeated_node(2)
   expect arrange_named_with_orders(["ash", "elm"], pairs, orders) fails :unknown_node(0)
   expect arrange_named_with_orders(["ash", "elm", "oak"], pairs, orders) fails :unknown_in_order(1)
+}
+
+test "names that are Ints are never taken for positions" {
+  names = [9_000_000_000, -7, 42, 0]
+  pairs = [(9_000_000_000, -7), (-7, 42)]
+  orders = [(42, 9_000_000_000), (-7, 0)]
+  :timeline(timeline) = arrange_named_with_orders(names, pairs, orders) else panic("refused")
+  expect ends(timeline.intervals()) == [(1, 1), (0, 1), (0, 0), (2, 2)]
+  expect timeline.verdicts(9_000_000_000) == [:overlap, :overlap, :after, :before]
+  expect timeline.verdicts(1) fails UnknownNode {}
+  expect timeline.verdict(1, 0) fails UnknownNode {}
 }
 
 data Sample { site: Text, number: Int }
