@@ -1,18 +1,15 @@
 import ./tests/graphs { chain, each_graph, ring, spider }
+import ./tests/intervals { intervals_of }
 import ./tests/plain { is_plain_arrangement, is_plain_loop }
-
-fn spans(ends: [(Int, Int)]) -> List<Interval> {
-  ends.map(((first, last)) => Interval { first, last })
-}
 
 test "intervals are refused for a lost or false overlap, a backward one or a missing one" {
   pairs = chain(3)
   links = Links.new(3, pairs)
-  expect check_intervals(links, spans([(0, 0), (0, 1), (1, 1)]))
-  expect not check_intervals(links, spans([(0, 0), (0, 1), (2, 2)]))
-  expect not check_intervals(links, spans([(0, 1), (0, 1), (1, 1)]))
-  expect not check_intervals(links, spans([(1, 0), (0, 2), (2, 2)]))
-  expect not check_intervals(links, spans([(0, 0), (0, 1)]))
+  expect check_intervals(links, intervals_of([(0, 0), (0, 1), (1, 1)]))
+  expect not check_intervals(links, intervals_of([(0, 0), (0, 1), (2, 2)]))
+  expect not check_intervals(links, intervals_of([(0, 1), (0, 1), (1, 1)]))
+  expect not check_intervals(links, intervals_of([(1, 0), (0, 2), (2, 2)]))
+  expect not check_intervals(links, intervals_of([(0, 0), (0, 1)]))
 }
 
 type Small = Int where 0 <= it <= 3

@@ -1,6 +1,4 @@
-fn blocks_of(ends: [(Int, Int)]) -> Blocks {
-  Blocks.new(ends.map(((first, last)) => Interval { first, last }))
-}
+import ../tests/intervals { intervals_of }
 
 // A rigid block is drawn in square brackets, and any other in round ones.
 fn Blocks.drawn(self, at: Int = 0) -> Text {
@@ -17,10 +15,10 @@ fn Blocks.drawn(self, at: Int = 0) -> Text {
 
 // Each point also gets an interval of its own, so that it's a whole group.
 fn with_points(count: Size, longer: [(Int, Int)]) -> Blocks {
-  blocks_of(List.filled_by(count, point => (point, point)) + longer)
+  Blocks.new(intervals_of(List.filled_by(count, point => (point, point)) + longer))
 }
 
-expect blocks_of([]).drawn() == "0"
+expect Blocks.new([]).drawn() == "0"
 expect with_points(3, []).drawn() == "(0 1 2)"
 expect with_points(3, [(0, 2), (0, 2)]).drawn() == "(0 1 2)"
 expect with_points(3, [(0, 1), (1, 2)]).drawn() == "[0 1 2]"

@@ -1,5 +1,6 @@
 import ../links { Links }
 import ../tests/graphs { chain, each_graph, spider }
+import ../tests/intervals { ends_of }
 import ../tests/plain { is_plain_arrangement }
 import ./loops { find_loop }
 import ./sweep { Sweep }
@@ -8,7 +9,7 @@ fn sweep_of(size: Size, pairs: [(Int, Int)]) -> Sweep { Sweep.new(Links.new(size
 
 test "a chain's intervals each touch the next" {
   intervals = line_up(sweep_of(4, chain(4)).earlier) else []
-  expect intervals.map(each => (each.first, each.last)) == [(0, 0), (0, 1), (1, 2), (2, 2)]
+  expect ends_of(intervals) == [(0, 0), (0, 1), (1, 2), (2, 2)]
 }
 
 expect line_up(sweep_of(4, spider(1)).earlier) is not none

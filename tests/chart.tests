@@ -6,14 +6,13 @@ import ../overlaps {
   fit_to_width,
 }
 import ./graphs { Pairs, chain, each_graph, random_overlaps, ring }
+import ./intervals { ends_of, intervals_of }
 import ./plain { is_plain_arrangement }
 
 const styles: List<Text> = ["plain", "corded", "glazed"]
 const found_together: List<(Text, Text)> = [("plain", "corded"), ("corded", "glazed")]
 
-fn bars(intervals: [Interval], width: Int) -> Pairs {
-  fit_to_width(intervals, width).map(bar => (bar.first, bar.last))
-}
+fn bars(intervals: [Interval], width: Int) -> Pairs { ends_of(fit_to_width(intervals, width)) }
 
 fn arranged(size: Size, pairs: [(Int, Int)]) -> List<Interval> {
   :intervals(intervals) = arrange(size, pairs) else panic("refused")
@@ -25,10 +24,6 @@ fn pottery() -> List<Interval> {
   intervals
 }
 
-fn by_hand(ends: [(Int, Int)]) -> List<Interval> {
-  ends.map(((first, last)) => Interval { first, last })
-}
-
 test "the columns are shared evenly, and each point's start is rounded down" {
   expect bars(pottery(), 10) == [(0, 4), (0, 9), (5, 9)]
   expect bars(pottery(), 5) == [(0, 1), (0, 4), (2, 4)]
@@ -38,7 +33,7 @@ test "a named timeline is fitted, and stays as it was" {
   answer = arrange_named_with_orders(styles, found_together, [("glazed", "plain")])
   :timeline(timeline) = answer else panic("refused")
   expect bars(timeline.intervals(), 5) == [(2, 4), (0, 4), (0, 1)]
-  expect timeline.intervals() == by_hand([(1, 1), (0, 1), (0, 0)])
+  expect timeline.intervals() == intervals_of([(1, 1), (0, 1), (0, 0)])
   expect timeline.verdict("plain", "glazed") == :after
 }
 
@@ -58,7 +53,7 @@ test "the widest page works, even with the most points" {
     == [(0, 536_870_911), (0, 1_073_741_823), (536_870_912, 1_073_741_823)]
 
   far_apart: Pairs = [(0, 0), (1_073_741_823, 1_073_741_823)]
-  expect bars(by_hand(far_apart), 1_073_741_824) == far_apart
+  expect bars(intervals_of(far_apart), 1_073_741_824) == far_apart
 }
 
 test "a width that's out of range is an error, even with no nodes" {
@@ -73,49 +68,49 @@ test "a site needs a column for each point, however many nodes there are" {
 }
 
 test "a caller's own list is fitted from its lowest point to its highest" {
-  own = by_hand([(9, 9), (5, 6)])
+  own = intervals_of([(9, 9), (5, 6)])
   expect bars(own, 10) == [(8, 9), (0, 3)]
   expect bars(own, 4) == [(3, 3), (0, 0)]
   expect fit_to_width(own, 2) fails :too_narrow(5)
 }
 
 test "years are fitted to a page with fewer columns than there are years" {
-  years = by_hand([(1200, 1500), (1400, 1800)])
+  years = intervals_of([(1200, 1500), (1400, 1800)])
   expect bars(years, 80) == [(0, 39), (26, 79)]
   expect bars(years, 2) == [(0, 0), (0, 1)]
   expect fit_to_width(years, 1) fails :too_narrow(601)
 }
 
 test "bars are fitted again to a narrower page" {
-  expect bars(by_hand([(0, 4), (0, 9), (5, 9)]), 5) == [(0, 1), (0, 4), (2, 4)]
+  expect bars(intervals_of([(0, 4), (0, 9), (5, 9)]), 5) == [(0, 1), (0, 4), (2, 4)]
 }
 
 test "a page is too narrow if bars would lose their overlap, but not if they never had one" {
-  touching = by_hand([(1200, 1499), (1499, 1800)])
+  touching = intervals_of([(1200, 1499), (1499, 1800)])
   expect fit_to_width(touching, 80) fails :too_narrow(601)
   expect bars(touching, 301) == [(0, 149), (149, 300)]
-  expect bars(by_hand([(1200, 1500), (1501, 1800)]), 80) == [(0, 39), (40, 79)]
+  expect bars(intervals_of([(1200, 1500), (1501, 1800)]), 80) == [(0, 39), (40, 79)]
 }
 
 test "a page can be refused though a narrower one works" {
-  touching = by_hand([(0, 2), (2, 4)])
+  touching = intervals_of([(0, 2), (2, 4)])
   expect bars(touching, 2) == [(0, 0), (0, 1)]
   expect fit_to_width(touching, 3) fails :too_narrow(5)
   expect bars(touching, 4) == [(0, 1), (1, 3)]
 }
 
 test "the longest line fits the narrowest page" {
-  expect bars(by_hand([(0, 1_073_741_823)]), 1) == [(0, 0)]
+  expect bars(intervals_of([(0, 1_073_741_823)]), 1) == [(0, 0)]
 }
 
 test "a page is too narrow if a bar would have no column" {
   expect fit_to_width(arranged(100, chain(100)), 80) fails :too_narrow(99)
-  expect fit_to_width(by_hand([(0, 0), (98, 98)]), 80) fails :too_narrow(99)
+  expect fit_to_width(intervals_of([(0, 0), (98, 98)]), 80) fails :too_narrow(99)
 }
 
 test "a bad width is reported first, then the first bad interval, and then a narrow page" {
   bad = each((3, 2), (-1, 0), (0, 1 << 30), (Int.min_value(), Int.max_value()))
-  own = by_hand([(0, 9), bad, (1, 0)])
+  own = intervals_of([(0, 9), bad, (1, 0)])
   expect fit_to_width(own, 0) fails :bad_width
   expect fit_to_width(own, 1) fails :bad_interval(1)
 }

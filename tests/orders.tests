@@ -8,11 +8,10 @@ import ../overlaps {
 import ./graphs {
   FewNode, Pairs, chain, each_graph, few, has_link, plain_pairs, random_overlaps, ring, spider,
 }
+import ./intervals { ends_of }
 import ./model { Model }
 import ./order_model { OrderModel }
 import ./plain { is_plain_arrangement }
-
-fn ends(intervals: [Interval]) -> Pairs { intervals.map(each => (each.first, each.last)) }
 
 fn keeps(intervals: [Interval], orders: [(Int, Int)]) -> Bool {
   orders.all(((a, b)) => intervals[a].last < intervals[b].first)
@@ -52,7 +51,7 @@ const star: Pairs = [(0, 1), (0, 2), (0, 3), (0, 4)]
 
 test "one order turns a whole chain, so that another can't turn it back" {
   timeline = timeline_of(6, chain(5), [(0, 2), (5, 0)])
-  expect ends(timeline.intervals()) == [(1, 1), (1, 2), (2, 3), (3, 4), (4, 4), (0, 0)]
+  expect ends_of(timeline.intervals()) == [(1, 1), (1, 2), (2, 3), (3, 4), (4, 4), (0, 0)]
   expect timeline.verdict(1, 4) == :before and timeline.verdict(4, 5) == :after
   expect arrange_with_orders(6, chain(5), [(0, 2), (5, 0), (4, 2)]) is :conflict([0, 2])
 }
@@ -64,7 +63,7 @@ test "a conflict can go round several pieces, and a repeated order goes by its f
 
 test "nodes under one long one can go in any order" {
   timeline = timeline_of(5, star, [(3, 1), (1, 2)])
-  expect ends(timeline.intervals())[0] == (0, 3)
+  expect ends_of(timeline.intervals())[0] == (0, 3)
   expect timeline.verdict(3, 2) == :before and timeline.verdict(4, 1) == :open
   expect timeline.verdict(0, 4) == :overlap and timeline.verdict(4, 4) == :overlap
 }
@@ -102,7 +101,7 @@ test "a chain under a long node moves as one, and turns by itself" {
   expect free.verdict(4, 3) == :before and free.verdict(1, 3) == :open
 
   turned = timeline_of(5, pairs, [(4, 1), (3, 1)])
-  expect ends(turned.intervals()) == [(0, 2), (2, 2), (1, 2), (1, 1), (0, 0)]
+  expect ends_of(turned.intervals()) == [(0, 2), (2, 2), (1, 2), (1, 1), (0, 0)]
 }
 
 test "an order between linked nodes, or a node and itself, is a conflict by itself" {
@@ -221,12 +220,12 @@ test "one order says which way time runs" {
   styles = ["plain", "corded", "glazed"]
   pairs = [("plain", "corded"), ("corded", "glazed")]
   expect arrange_named_with_orders(styles, pairs, [("glazed", "plain")]) is :timeline(known)
-    and ends(known.intervals()) == [(1, 1), (0, 1), (0, 0)]
+    and ends_of(known.intervals()) == [(1, 1), (0, 1), (0, 0)]
     and known.verdict("plain", "glazed") == :after
     and known.verdict("plain", "corded") == :overlap
 
   :timeline(free) = arrange_named_with_orders(styles, pairs, []) else panic("refused")
-  expect ends(free.intervals()) == [(0, 0), (0, 1), (1, 1)]
+  expect ends_of(free.intervals()) == [(0, 0), (0, 1), (1, 1)]
   expect free.verdict("plain", "glazed") == :open
 
   (a, b) = each(("plain", "Glazed"), ("", "plain"), ("combed", "combed"))
@@ -246,7 +245,7 @@ test "names that are Ints are never taken for positions" {
   pairs = [(9_000_000_000, -7), (-7, 42)]
   orders = [(42, 9_000_000_000), (-7, 0)]
   :timeline(timeline) = arrange_named_with_orders(names, pairs, orders) else panic("refused")
-  expect ends(timeline.intervals()) == [(1, 1), (0, 1), (0, 0), (2, 2)]
+  expect ends_of(timeline.intervals()) == [(1, 1), (0, 1), (0, 0), (2, 2)]
   expect timeline.verdicts(9_000_000_000) == [:overlap, :overlap, :after, :before]
   expect timeline.verdicts(1) fails UnknownNode {}
   expect timeline.verdict(1, 0) fails UnknownNode {}
