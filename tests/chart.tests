@@ -1,26 +1,16 @@
 // Fitting intervals to a width, as a caller sees it.
 
 import random
-import ../overlaps {
-  ChartError, Interval, arrange, arrange_named, arrange_named_with_orders, arrange_with_orders,
-  fit_to_width,
-}
+import ../overlaps { ChartError, Interval, arrange, arrange_with_orders, fit_to_width }
 import ./graphs { Pairs, chain, each_graph, random_overlaps, ring }
 import ./intervals { ends_of, intervals_of }
 import ./plain { is_plain_arrangement }
-
-const styles: List<Text> = ["plain", "corded", "glazed"]
-const found_together: List<(Text, Text)> = [("plain", "corded"), ("corded", "glazed")]
+import ./sites { has_timeline, pottery, pottery_timeline, random_orders, timeline_of }
 
 fn bars(intervals: [Interval], width: Int) -> Pairs { ends_of(fit_to_width(intervals, width)) }
 
 fn arranged(size: Size, pairs: [(Int, Int)]) -> List<Interval> {
   :intervals(intervals) = arrange(size, pairs) else panic("refused")
-  intervals
-}
-
-fn pottery() -> List<Interval> {
-  :intervals(intervals) = arrange_named(styles, found_together) else panic("refused")
   intervals
 }
 
@@ -30,15 +20,14 @@ test "the columns are shared evenly, and each point's start is rounded down" {
 }
 
 test "a named timeline is fitted, and stays as it was" {
-  answer = arrange_named_with_orders(styles, found_together, [("glazed", "plain")])
-  :timeline(timeline) = answer else panic("refused")
+  timeline = pottery_timeline([("glazed", "plain")])
   expect bars(timeline.intervals(), 5) == [(2, 4), (0, 4), (0, 1)]
   expect timeline.intervals() == intervals_of([(1, 1), (0, 1), (0, 0)])
   expect timeline.verdict("plain", "glazed") == :after
 }
 
 test "a numbered timeline is fitted" {
-  :timeline(timeline) = arrange_with_orders(6, chain(5), [(0, 2), (5, 0)]) else panic("refused")
+  timeline = timeline_of(6, chain(5), [(0, 2), (5, 0)])
   expect bars(timeline.intervals(), 12) == [(2, 3), (2, 6), (4, 8), (7, 11), (9, 11), (0, 1)]
 }
 
@@ -175,13 +164,9 @@ test "every graph of five nodes gets a right chart on narrow pages, with and wit
 }
 
 test "a site of 40 styles gets a right chart at any width" (seed: u64) {
-  var rng = random.new(seed), orders = Pairs()
+  var rng = random.new(seed)
   pairs = random_overlaps(edit rng, 40)
-  for _ in 0..rng.below(6) {
-    order = (rng.below(40), rng.below(40))
-    if arrange_with_orders(40, pairs, orders + [order]) is :timeline(_) { orders.push(order) }
-  }
-
+  orders = random_orders(edit rng, 40, 6, drawn => has_timeline(40, pairs, drawn))
   expect_right_chart(40, pairs, orders, 1 + rng.below(120))
 }
 

@@ -12,14 +12,10 @@ import ./intervals { ends_of }
 import ./model { Model }
 import ./order_model { OrderModel }
 import ./plain { is_plain_arrangement }
+import ./sites { has_timeline, pottery_timeline, random_orders, timeline_of }
 
 fn keeps(intervals: [Interval], orders: [(Int, Int)]) -> Bool {
   orders.all(((a, b)) => intervals[a].last < intervals[b].first)
-}
-
-fn timeline_of(size: Size, pairs: [(Int, Int)], orders: [(Int, Int)]) -> Timeline {
-  :timeline(timeline) = arrange_with_orders(size, pairs, orders) else panic("refused")
-  timeline
 }
 
 // Holds the answer to each rule in NOTES.md, and returns whether it's a timeline.
@@ -189,27 +185,19 @@ test "every graph of five nodes gets right verdicts, with and without orders" {
 }
 
 test "real overlaps with a few orders get right verdicts" (seed: u64) {
-  var rng = random.new(seed), orders = Pairs()
+  var rng = random.new(seed)
   size = 6 + rng.below(6)
   pairs = random_overlaps(edit rng, size)
   model = OrderModel.new(size, pairs)
-  for _ in 0..rng.below(10) {
-    order = (rng.below(size), rng.below(size))
-    if model.can_keep(orders + [order]) { orders.push(order) }
-  }
-
+  orders = random_orders(edit rng, size, 10, drawn => model.can_keep(drawn))
   expect judged_fit(size, pairs, orders)
   expect_right_verdicts(size, pairs, orders)
 }
 
 test "on a site of 60 nodes, asking about all gives the verdicts of asking about each" (seed: u64) {
-  var rng = random.new(seed), orders = Pairs()
+  var rng = random.new(seed)
   pairs = random_overlaps(edit rng, 60)
-  for _ in 0..rng.below(40) {
-    order = (rng.below(60), rng.below(60))
-    if arrange_with_orders(60, pairs, orders + [order]) is :timeline(_) { orders.push(order) }
-  }
-
+  orders = random_orders(edit rng, 60, 40, drawn => has_timeline(60, pairs, drawn))
   timeline = timeline_of(60, pairs, orders)
   for a in 0..60 {
     expect timeline.verdicts(a) == List.filled_by(60, b => timeline.verdict(a, b))
@@ -217,14 +205,12 @@ test "on a site of 60 nodes, asking about all gives the verdicts of asking about
 }
 
 test "one order says which way time runs" {
-  styles = ["plain", "corded", "glazed"]
-  pairs = [("plain", "corded"), ("corded", "glazed")]
-  expect arrange_named_with_orders(styles, pairs, [("glazed", "plain")]) is :timeline(known)
-    and ends_of(known.intervals()) == [(1, 1), (0, 1), (0, 0)]
-    and known.verdict("plain", "glazed") == :after
-    and known.verdict("plain", "corded") == :overlap
+  known = pottery_timeline([("glazed", "plain")])
+  expect ends_of(known.intervals()) == [(1, 1), (0, 1), (0, 0)]
+  expect known.verdict("plain", "glazed") == :after
+  expect known.verdict("plain", "corded") == :overlap
 
-  :timeline(free) = arrange_named_with_orders(styles, pairs, []) else panic("refused")
+  free = pottery_timeline([])
   expect ends_of(free.intervals()) == [(0, 0), (0, 1), (1, 1)]
   expect free.verdict("plain", "glazed") == :open
 
