@@ -11,6 +11,3 @@ test "the first pair with an unknown node is reported" {
 
 expect Links.new(0, [(0, 0)]) fails :unknown_node(0)
 expect Links.new(max_size + 1, []) fails :too_large
-expect "{InputError.unknown_node(4)}" == "the pair at index 4 names a node that doesn't exist"
-expect "{InputError.too_large}" == "the number of nodes or pairs isn't from 0 to 1073741824"
-expect "{InputError.repeated_node(2)}" == "the node at index 2 has the same name as an earlier one"

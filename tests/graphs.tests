@@ -18,6 +18,9 @@ pub fn chain(size: Size) -> Pairs { List.filled_by(max(size - 1, 0), at => (at, 
 
 pub fn ring(size: Size) -> Pairs { List.filled_by(size, at => (at, (at + 1) % size)) }
 
+// Node 0 overlaps four others, which could go in any order.
+pub const star: Pairs = [(0, 1), (0, 2), (0, 3), (0, 4)]
+
 // Calls `visit` with every graph on the nodes `0..size`.
 pub fn each_graph<E>(size: Size, visit: fn([(Int, Int)]) fails E) fails E {
   var possible = Pairs()
