@@ -2,17 +2,15 @@
 // bars, and prints how long each step took.
 
 import overlaps { Interval }
+import ./support/rows { backward_orders }
+import ./support/timing { report }
 
 data WrongChart { width: Int }
 
 const size = 500_000
 
-fn report(title: Str, start: MonotonicTime) {
-  Console.print("{title}: {(Clock.monotonic() - start).ms()} ms")
-}
-
 fn main() {
-  orders = List.filled_by(size - 1, node => (node + 1, node))
+  orders = backward_orders(size)
   var start = Clock.monotonic()
   :timeline(timeline) = overlaps.arrange_with_orders(size, [], orders) else panic("refused")
   report("arranging {size} nodes", start)

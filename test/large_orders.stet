@@ -3,6 +3,8 @@
 
 import overlaps { Interval, OrderedAnswer, Timeline, Verdict }
 import random
+import ./support/rows { backward_orders, row_orders, with_names }
+import ./support/timing { report }
 
 type Pairs = List<(Int, Int)>
 data Wrong { what: Text }
@@ -14,10 +16,6 @@ const time_limit = 10s
 
 fn check(what: Str, is_right: Bool) {
   if not is_right { fail Wrong { what } }
-}
-
-fn report(title: Str, start: MonotonicTime) {
-  Console.print("{title}: {(Clock.monotonic() - start).ms()} ms")
 }
 
 fn run(title: Str, count: Size, pairs: [(Int, Int)], orders: [(Int, Int)]) -> OrderedAnswer {
@@ -42,7 +40,7 @@ fn overlaps_of(intervals: [Interval]) -> Pairs {
 }
 
 fn run_backward_row() {
-  orders = List.filled_by(size - 1, node => (node + 1, node))
+  orders = backward_orders(size)
   :timeline(timeline) = run("row", size, [], orders) else fail Wrong { what: "the row's kind" }
   expected =
     List.filled_by(size, node => Interval { first: size - 1 - node, last: size - 1 - node })
@@ -51,8 +49,7 @@ fn run_backward_row() {
   closed = run("circle", size, [], orders + [(0, size - 1)])
   check("the circle", closed is :conflict(all) and all == List.filled_by(size, at => at))
 
-  names = List.filled_by(size, node => "layer {node}")
-  named_orders = orders.map(((a, b)) => (names[a], names[b]))
+  (names, named_orders) = with_names(size, orders)
   start = Clock.monotonic()
   answer = overlaps.arrange_named_with_orders(names, [], named_orders)
   report("the row by name", start)
@@ -64,9 +61,8 @@ fn check_time(title: Str, start: MonotonicTime) {
   check("the time of {title}", Clock.monotonic() - start < time_limit)
 }
 
-// Each node of the row is ordered before the one that's listed before it.
 fn compare_with_row(title: Str, row: [Int], at: Int) {
-  orders = List.filled_by(size - 1, i => (row[i + 1], row[i]))
+  orders = row_orders(row)
   var expected = List<Verdict>.filled(size, :overlap)
   for node in row[..at] { expected[node] = :before }
   for node in row[at + 1..] { expected[node] = :after }
@@ -77,8 +73,7 @@ fn compare_with_row(title: Str, row: [Int], at: Int) {
   check(title, timeline.verdicts(row[at]) == expected)
   check_time("arranging {title}, and comparing item {at} with all", start)
 
-  names = List.filled_by(size, node => "layer {node}")
-  named_orders = orders.map(((a, b)) => (names[a], names[b]))
+  (names, named_orders) = with_names(size, orders)
   named_start = Clock.monotonic()
   named_answer = overlaps.arrange_named_with_orders(names, [], named_orders)
   :timeline(named) = named_answer else fail Wrong { what: title }
