@@ -4,39 +4,12 @@ part proofs/names
 
 import ./named_rules {
   are_distinct, are_known, has_bare_loop_by_name, has_shortest_paths_by_name, is_bare_loop_by_name,
-  is_path_by_name, is_right_by_name, is_right_error_by_name, is_shortest_by_name, is_triple_by_name,
+  is_path_by_name, is_right_error_by_name, is_shortest_by_name, is_triple_by_name,
 }
+import ./order_rules { OrderError }
 import ./rules {
-  Answer, InputError, Triple, are_linked, avoids, avoids_between_ends, has_bare_loop,
-  has_shortest_paths, is_bare_loop, is_path, is_right, is_shortest, is_triple,
-}
-
-// Each numbered pair holds the positions of that pair's two names.
-pub spec fn is_numbering<Node: Equal>(
-  nodes: [Node],
-  pairs: [(Node, Node)],
-  numbered: [(Int, Int)],
-) -> Bool {
-  numbered.size == pairs.size and every at, pair in numbered {
-    0 <= pair.0 < nodes.size
-      and 0 <= pair.1 < nodes.size
-      and nodes[pair.0] == pairs[at].0
-      and nodes[pair.1] == pairs[at].1
-  }
-}
-
-pub fn numbered_pairs<Node: Key + Copy>(nodes: [Node], pairs: [(Node, Node)]) -> List<(Int, Int)> {
-  claim succeeds == (are_distinct(nodes) and are_known(nodes, pairs))
-  claim if succeeds { is_numbering(nodes, pairs, result) }
-  claim if fails InputError(error) { is_right_error_by_name(nodes, pairs, error) }
-
-  look_up(numbers_of(nodes), pairs)
-}
-
-// The map has just these names, each with its position.
-pub spec fn are_numbers_of<Node: Key>(nodes: [Node], numbers: Map<Node, Int>) -> Bool {
-  (every at in 0..nodes.size { numbers.get(nodes[at]) == at })
-    and every name, at in numbers { 0 <= at < nodes.size and nodes[at] == name }
+  InputError, Triple, are_linked, avoids, avoids_between_ends, has_bare_loop, has_shortest_paths,
+  is_bare_loop, is_path, is_shortest, is_triple,
 }
 
 // A name that's listed twice is refused, since a pair couldn't say which of the two it means.
@@ -58,41 +31,55 @@ pub fn numbers_of<Node: Key + Copy>(nodes: [Node]) -> Map<Node, Int> {
   numbers
 }
 
-pub fn look_up<Node: Key + Copy>(
+pub fn number_pairs<Node: Key + Copy>(
   numbers: Map<Node, Int>,
   pairs: [(Node, Node)],
 ) -> List<(Int, Int)> {
+  look_up(numbers, pairs, at => InputError.unknown_node(at))
+}
+
+pub fn number_orders<Node: Key + Copy>(
+  numbers: Map<Node, Int>,
+  orders: [(Node, Node)],
+) -> List<(Int, Int)> {
+  look_up(numbers, orders, at => OrderError.unknown_in_order(at))
+}
+
+// It fails with `unknown_at` of the first position that has an unknown name.
+fn look_up<Node: Key + Copy, Unknown: Plain>(
+  numbers: Map<Node, Int>,
+  named: [(Node, Node)],
+  unknown_at: pure fn(Int) -> Unknown,
+) -> List<(Int, Int)> fails Unknown {
   var numbered = List<(Int, Int)>()
-  for at, (a, b) in pairs {
+  for at, (a, b) in named {
     invariant numbered.size == at and every i, pair in numbered {
-      numbers.get(pairs[i].0) == pair.0 and numbers.get(pairs[i].1) == pair.1
+      numbers.get(named[i].0) == pair.0 and numbers.get(named[i].1) == pair.1
     }
 
-    first = numbers.get(a) else fail InputError.unknown_node(at)
-    second = numbers.get(b) else fail InputError.unknown_node(at)
+    first = numbers.get(a) else fail unknown_at(at)
+    second = numbers.get(b) else fail unknown_at(at)
     numbered.push((first, second))
   }
 
   numbered
 }
 
-pub fn named_answer<Node: Equal + Copy>(nodes: [Node], take answer: Answer<Int>) -> Answer<Node> {
-  claim is_translation(nodes, old answer, result)
+pub fn named_path<Node: Equal + Copy>(nodes: [Node], path: [Int]) -> List<Node> {
+  claim are_named(nodes, path, result)
 
-  match take answer {
-    :intervals(intervals) => :intervals(intervals)
-    :bare_loop(numbers) => :bare_loop(numbers.map(at => nodes[at]))
-    :triple(triple) => :triple(named_triple(nodes, triple))
-  }
+  path.map(at => nodes[at])
 }
 
-pub fn named_triple<Node: Copy>(nodes: [Node], triple: Triple<Int>) -> Triple<Node> {
+pub fn named_triple<Node: Equal + Copy>(nodes: [Node], triple: Triple<Int>) -> Triple<Node> {
+  claim is_named_triple(nodes, triple, result)
+
   Triple {
     a: nodes[triple.a],
     b: nodes[triple.b],
     c: nodes[triple.c],
-    a_to_b: triple.a_to_b.map(at => nodes[at]),
-    b_to_c: triple.b_to_c.map(at => nodes[at]),
-    c_to_a: triple.c_to_a.map(at => nodes[at]),
+    a_to_b: named_path(nodes, triple.a_to_b),
+    b_to_c: named_path(nodes, triple.b_to_c),
+    c_to_a: named_path(nodes, triple.c_to_a),
   }
 }

@@ -15,10 +15,10 @@ import ./named_rules {
   are_distinct, are_known, has_bare_loop_by_name, has_shortest_paths_by_name, is_right_by_name,
   is_right_error_by_name, is_bare_loop_by_name, is_right_order_error_by_name, is_triple_by_name,
 }
-import ./named_timeline { evidence_carries_over, named_outcome }
+import ./named_timeline
 import ./names {
-  answer_carries_over, by_position, look_up, named_answer, numbered_pairs, numbering_is_by_position,
-  numbers_of,
+  by_position, loop_carries_over, named_path, named_triple, no_loop_is_hidden, number_orders,
+  number_pairs, numbering_is_by_position, numbers_of, triple_carries_over,
 }
 import ./order_rules { Outcome, is_conflict, is_right_order_error, keeps_orders }
 import ./orders/timeline { keep_orders }
@@ -84,12 +84,22 @@ pub fn arrange_named<Node: Key + Copy>(nodes: [Node], pairs: [(Node, Node)]) -> 
   claim never panics
   claim terminates
 
-  numbered = numbered_pairs(nodes, pairs)
-  answer = arrange(nodes.size, numbered)
-  spec by_number = answer
-  named = named_answer(nodes, answer)
-  proof answer_carries_over(nodes, pairs, numbered, by_number, named)
-  named
+  numbered = number_pairs(numbers_of(nodes), pairs)
+  proof no_loop_is_hidden(nodes, pairs, numbered)
+
+  match take arrange(nodes.size, numbered) {
+    :intervals(intervals) => :intervals(intervals)
+    :bare_loop(around) => {
+      names = named_path(nodes, around)
+      proof loop_carries_over(nodes, pairs, numbered, around, names)
+      :bare_loop(names)
+    }
+    :triple(triple) => {
+      by_name = named_triple(nodes, triple)
+      proof triple_carries_over(nodes, pairs, numbered, triple, by_name)
+      :triple(by_name)
+    }
+  }
 }
 
 // Like `arrange`, but for each order (a, b) the intervals have a end before b begins. If the pairs
@@ -175,18 +185,25 @@ pub fn arrange_named_with_orders<Node: Key + Copy>(
   claim terminates
 
   numbers = numbers_of(nodes)
-  numbered = look_up(numbers, pairs)
-  numbered_orders = look_up(numbers, orders) catch :unknown_node(at) {
-    fail OrderError.unknown_in_order(at)
-  }
-
+  numbered = number_pairs(numbers, pairs)
+  numbered_orders = number_orders(numbers, orders)
   proof numbering_is_by_position(nodes, pairs, numbered)
   proof numbering_is_by_position(nodes, orders, numbered_orders)
-  outcome = arrange_with_orders(nodes.size, numbered, numbered_orders)
-  spec by_number = outcome
-  named = named_outcome(nodes, numbers, outcome)
-  proof evidence_carries_over(nodes, pairs, numbered, by_number, named)
-  named
+
+  match take arrange_with_orders(nodes.size, numbered, numbered_orders) {
+    :timeline(found) => :timeline(NamedTimeline<Node>.new(found, numbers))
+    :conflict(positions) => :conflict(positions)
+    :bare_loop(around) => {
+      names = named_path(nodes, around)
+      proof loop_carries_over(nodes, pairs, numbered, around, names)
+      :bare_loop(names)
+    }
+    :triple(triple) => {
+      by_name = named_triple(nodes, triple)
+      proof triple_carries_over(nodes, pairs, numbered, triple, by_name)
+      :triple(by_name)
+    }
+  }
 }
 
 // Stretches the intervals of an answer or a timeline over the columns `0..width`, which are shared

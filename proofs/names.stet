@@ -2,6 +2,26 @@
 
 part of names
 
+// The map has just these names, each with its position.
+pub spec fn are_numbers_of<Node: Key>(nodes: [Node], numbers: Map<Node, Int>) -> Bool {
+  (every at in 0..nodes.size { numbers.get(nodes[at]) == at })
+    and every name, at in numbers { 0 <= at < nodes.size and nodes[at] == name }
+}
+
+// Each numbered pair holds the positions of that pair's two names.
+pub spec fn is_numbering<Node: Equal>(
+  nodes: [Node],
+  pairs: [(Node, Node)],
+  numbered: [(Int, Int)],
+) -> Bool {
+  numbered.size == pairs.size and every at, pair in numbered {
+    0 <= pair.0 < nodes.size
+      and 0 <= pair.1 < nodes.size
+      and nodes[pair.0] == pairs[at].0
+      and nodes[pair.1] == pairs[at].1
+  }
+}
+
 pub spec fn position<Node: Equal>(nodes: [Node], name: Node) -> Int {
   claim if nodes.has(name) { 0 <= result < nodes.size and nodes[result] == name }
 
@@ -37,9 +57,20 @@ pub proof fn links_match<Node: Equal>(
 }
 
 // Each name stands for the number in the same place.
-pub spec fn are_named<Node: Equal>(nodes: [Node], numbers: [Int], names: [Node]) -> Bool {
+spec fn are_named<Node: Equal>(nodes: [Node], numbers: [Int], names: [Node]) -> Bool {
   names.size == numbers.size
     and every at, number in numbers { 0 <= number < nodes.size and names[at] == nodes[number] }
+}
+
+spec fn is_named_triple<Node: Equal>(
+  nodes: [Node],
+  triple: Triple<Int>,
+  by_name: Triple<Node>,
+) -> Bool {
+  are_named(nodes, [triple.a, triple.b, triple.c], [by_name.a, by_name.b, by_name.c])
+    and are_named(nodes, triple.a_to_b, by_name.a_to_b)
+    and are_named(nodes, triple.b_to_c, by_name.b_to_c)
+    and are_named(nodes, triple.c_to_a, by_name.c_to_a)
 }
 
 pub proof fn loop_carries_over<Node: Equal>(
@@ -49,9 +80,62 @@ pub proof fn loop_carries_over<Node: Equal>(
   numbers: [Int],
   names: [Node],
 ) {
-  require are_distinct(nodes),
-    is_numbering(nodes, pairs, numbered),
-    are_named(nodes, numbers, names)
+  require nodes.size <= 1 << 48, are_distinct(nodes), is_numbering(nodes, pairs, numbered)
+  require are_named(nodes, numbers, names), is_bare_loop(nodes.size, numbered, numbers)
+
+  spec last = numbers.size - 1
+  claim is_bare_loop_by_name(nodes, pairs, names)
+  claim if is_shortest(nodes.size, numbered, numbers[..last], numbers[last]) {
+    is_shortest_by_name(nodes, pairs, names[..last], names[last])
+  }
+
+  path_carries_over(nodes, pairs, numbered, numbers[..last], names[..last], numbers[last])
+}
+
+pub proof fn triple_carries_over<Node: Equal>(
+  nodes: [Node],
+  pairs: [(Node, Node)],
+  numbered: [(Int, Int)],
+  triple: Triple<Int>,
+  by_name: Triple<Node>,
+) {
+  require nodes.size <= 1 << 48, are_distinct(nodes), is_numbering(nodes, pairs, numbered)
+  require is_named_triple(nodes, triple, by_name), is_triple(nodes.size, numbered, triple)
+  claim is_triple_by_name(nodes, pairs, by_name)
+  claim if has_shortest_paths(nodes.size, numbered, :triple(triple)) {
+    has_shortest_paths_by_name(nodes, pairs, :triple(by_name))
+  }
+
+  path_carries_over(nodes, pairs, numbered, triple.a_to_b, by_name.a_to_b, triple.c)
+  path_carries_over(nodes, pairs, numbered, triple.b_to_c, by_name.b_to_c, triple.a)
+  path_carries_over(nodes, pairs, numbered, triple.c_to_a, by_name.c_to_a, triple.b)
+}
+
+// A loop among the names is one among the numbers, so the search can't miss it.
+pub proof fn no_loop_is_hidden<Node: Equal>(
+  nodes: [Node],
+  pairs: [(Node, Node)],
+  numbered: [(Int, Int)],
+) {
+  require nodes.size <= 1 << 48, are_distinct(nodes), is_numbering(nodes, pairs, numbered)
+  claim if has_bare_loop_by_name(nodes, pairs) { has_bare_loop(nodes.size, numbered) }
+
+  prove every names: List<Node> {
+    if is_bare_loop_by_name(nodes, pairs, names) { has_bare_loop(nodes.size, numbered) }
+  } by {
+    loops_match(nodes, pairs, numbered, names.map(name => position(nodes, name)), names)
+  }
+}
+
+proof fn loops_match<Node: Equal>(
+  nodes: [Node],
+  pairs: [(Node, Node)],
+  numbered: [(Int, Int)],
+  numbers: [Int],
+  names: [Node],
+) {
+  require are_distinct(nodes), is_numbering(nodes, pairs, numbered)
+  require are_named(nodes, numbers, names)
   claim is_bare_loop(nodes.size, numbered, numbers) == is_bare_loop_by_name(nodes, pairs, names)
 }
 
@@ -63,10 +147,8 @@ proof fn path_carries_over<Node: Equal>(
   names: [Node],
   third: Int,
 ) {
-  require are_distinct(nodes),
-    is_numbering(nodes, pairs, numbered),
-    are_named(nodes, numbers, names)
-  require 0 <= third < nodes.size, numbers.size > 0
+  require nodes.size <= 1 << 48, are_distinct(nodes), is_numbering(nodes, pairs, numbered)
+  require are_named(nodes, numbers, names), 0 <= third < nodes.size, numbers.size > 0
   claim if is_path(nodes.size, numbered, numbers, numbers[0], numbers[numbers.size - 1]) {
     is_path_by_name(nodes, pairs, names, names[0], names[names.size - 1])
   }
@@ -88,75 +170,4 @@ proof fn path_carries_over<Node: Equal>(
     prove is_path(nodes.size, numbered, rival, numbers[0], numbers[numbers.size - 1])
     prove avoids_between_ends(numbered, rival, third)
   }
-}
-
-pub proof fn answer_carries_over<Node: Equal>(
-  nodes: [Node],
-  pairs: [(Node, Node)],
-  numbered: [(Int, Int)],
-  answer: Answer<Int>,
-  named: Answer<Node>,
-) {
-  require are_distinct(nodes),
-    is_numbering(nodes, pairs, numbered),
-    is_translation(nodes, answer, named)
-  require is_right(nodes.size, numbered, answer), has_shortest_paths(nodes.size, numbered, answer)
-  claim is_right_by_name(nodes, pairs, named), has_shortest_paths_by_name(nodes, pairs, named)
-  claim if has_bare_loop_by_name(nodes, pairs) { has_bare_loop(nodes.size, numbered) }
-
-  if answer is :bare_loop(numbers) and named is :bare_loop(names) {
-    last = numbers.size - 1
-    path_carries_over(nodes, pairs, numbered, numbers[..last], names[..last], numbers[last])
-  }
-
-  if answer is :triple(triple) and named is :triple(by_name) {
-    path_carries_over(nodes, pairs, numbered, triple.a_to_b, by_name.a_to_b, triple.c)
-    path_carries_over(nodes, pairs, numbered, triple.b_to_c, by_name.b_to_c, triple.a)
-    path_carries_over(nodes, pairs, numbered, triple.c_to_a, by_name.c_to_a, triple.b)
-  }
-
-  prove every names: List<Node> {
-    if is_bare_loop_by_name(nodes, pairs, names) { has_bare_loop(nodes.size, numbered) }
-  } by {
-    loop_carries_over(nodes, pairs, numbered, names.map(name => position(nodes, name)), names)
-  }
-}
-
-spec fn is_translation<Node: Equal>(
-  nodes: [Node],
-  answer: Answer<Int>,
-  named: Answer<Node>,
-) -> Bool {
-  match answer {
-    :intervals(intervals) => named is :intervals(same) and same == intervals
-    :bare_loop(numbers) => named is :bare_loop(names) and are_named(nodes, numbers, names)
-    :triple(triple) => named is :triple(by_name) and is_named_triple(nodes, triple, by_name)
-  }
-}
-
-pub spec fn is_named_triple<Node: Equal>(
-  nodes: [Node],
-  triple: Triple<Int>,
-  by_name: Triple<Node>,
-) -> Bool {
-  are_named(nodes, [triple.a, triple.b, triple.c], [by_name.a, by_name.b, by_name.c])
-    and are_named(nodes, triple.a_to_b, by_name.a_to_b)
-    and are_named(nodes, triple.b_to_c, by_name.b_to_c)
-    and are_named(nodes, triple.c_to_a, by_name.c_to_a)
-}
-
-pub proof fn triple_carries_over<Node: Equal>(
-  nodes: [Node],
-  pairs: [(Node, Node)],
-  numbered: [(Int, Int)],
-  triple: Triple<Int>,
-  by_name: Triple<Node>,
-) {
-  require are_distinct(nodes), is_numbering(nodes, pairs, numbered)
-  require is_named_triple(nodes, triple, by_name), is_triple(nodes.size, numbered, triple)
-  claim is_triple_by_name(nodes, pairs, by_name)
-
-  path_carries_over(nodes, pairs, numbered, triple.a_to_b, by_name.a_to_b, triple.c)
-  path_carries_over(nodes, pairs, numbered, triple.b_to_c, by_name.b_to_c, triple.a)
-  path_carries_over(nodes, pairs, numbered, triple.c_to_a, by_name.c_to_a, triple.b)
 }
