@@ -9,7 +9,7 @@ import ./chart_rules {
   shares_evenly,
 }
 import ./checks { check_answer }
-import ./fitted { Fitted }
+import ./arranged { Arranged }
 import ./links { Links, find_stray, is_right_error }
 import ./named_rules {
   are_distinct, are_known, has_bare_loop_by_name, has_shortest_paths_by_name, is_right_by_name,
@@ -148,7 +148,7 @@ pub fn arrange_with_orders(
   if orders.size > max_size { fail OrderError.too_many_orders }
 
   match arrange(node_count, pairs) {
-    :intervals(found) => keep_orders(Fitted.new(found, pairs, orders))
+    :intervals(found) => keep_orders(Arranged.new(found, pairs, orders))
     :bare_loop(nodes) => :bare_loop(nodes)
     :triple(triple) => :triple(triple)
   }

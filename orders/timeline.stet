@@ -6,7 +6,7 @@ must not panic
 
 part proofs/timeline
 
-import ../fitted { Fitted }
+import ../arranged { Arranged }
 import ../order_rules {
   Outcome, UnknownNode, Verdict, can_keep, is_always_before, is_conflict, is_right_verdict,
   is_solution, keeps_orders, picked,
@@ -103,7 +103,7 @@ pub fn Timeline.verdicts(self, a: Int) -> List<Verdict> fails UnknownNode {
   verdicts
 }
 
-pub fn keep_orders(given: Fitted) -> Outcome<Int, Timeline> {
+pub fn keep_orders(given: Arranged) -> Outcome<Int, Timeline> {
   claim never panics
   claim terminates
   claim match result {

@@ -6,7 +6,7 @@ part proofs/order, proofs/runs
 import graph { Graph }
 import ../rules { Interval, has_no_spare_points, one_begins_at, one_ends_at, overlap }
 import ./ends { crosses, lines_up, reach, skips, stands_apart, with_last_at_end }
-import ./fitting { Layout, Span, all_of, fits, is_link, lays_out, shows_fit }
+import ./spans { Layout, Span, all_of, fits, is_link, lays_out, shows_fit }
 import ./groups { Groups, holds_row, is_top, member_outside, members_are_linked }
 import ./partition { Partition, Side }
 import ./pivots { Pivots, is_spread }

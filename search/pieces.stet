@@ -3,7 +3,7 @@
 part proofs/pieces
 
 import graph { Graph }
-import ./fitting { Span, all_of, copies_fit_alike, fits, shows_fit }
+import ./spans { Span, all_of, copies_fit_alike, fits, shows_fit }
 import ./shapes {
   add_row, has_lead_below, is_finished, is_rising, is_swept, joins, keeps_leads, lead_below,
   leads_back, rows_are_groups,

@@ -4,7 +4,7 @@
 
 import graph { Graph }
 import ./ends { reach }
-import ./fitting { Layout, Span, fits, is_link, lays_out, meet, shows_fit }
+import ./spans { Layout, Span, fits, is_link, lays_out, meet, shows_fit }
 
 // A tip is a node whose neighbors in the set are all linked.
 pub spec fn is_tip(graph: Graph, set: [Bool], tip: Int) -> Bool {

@@ -16,7 +16,7 @@ part proofs/triples
 
 import graph { Graph }
 import ../rules { Triple }
-import ./fitting {
+import ./spans {
   Layout, Span, all_of, copies_fit_alike, fewer_fit, fits, fits_if_host_does, is_link, lays_out,
   shows_fit,
 }

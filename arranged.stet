@@ -5,7 +5,7 @@
 import ./rules { Interval, are_in_range, has_no_spare_points, is_arrangement }
 
 // The intervals fit the pairs, but may not keep the orders yet.
-pub type Fitted {
+pub type Arranged {
   pub readonly intervals: [Interval],
   pub readonly pairs: [(Int, Int)],
   pub readonly orders: [(Int, Int)],
@@ -13,9 +13,13 @@ pub type Fitted {
   claim is_arrangement(@intervals.size, @pairs, @intervals), has_no_spare_points(@intervals)
   claim are_in_range(@intervals.size, @orders)
 
-internal fn Fitted.new(intervals: [Interval], pairs: [(Int, Int)], orders: [(Int, Int)]) -> Fitted {
+internal fn Arranged.new(
+  intervals: [Interval],
+  pairs: [(Int, Int)],
+  orders: [(Int, Int)],
+) -> Arranged {
   proved require is_arrangement(intervals.size, pairs, intervals), has_no_spare_points(intervals)
   proved require are_in_range(intervals.size, orders)
 
-  Fitted { intervals, pairs, orders }
+  Arranged { intervals, pairs, orders }
 }
