@@ -105,3 +105,20 @@ END
 
 stet release
 test "$(out/main)" = "[5, 0, 0]"
+
+# A caller that only fits needs no claims to show that it never panics and always ends.
+cat > src/main.stet <<'END'
+must not panic
+must terminate
+
+import local/overlaps { Interval }
+
+fn main() {
+  count = Env.args().size
+  bars = overlaps.fit_to_width([Interval { first: 0, last: count }], count + 3)
+  Console.print("{bars.size} bar")
+}
+END
+
+stet release
+test "$(out/main)" = "1 bar"
