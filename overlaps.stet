@@ -4,13 +4,13 @@
 
 pub module
 
+import ./arranged { Arranged }
 import ./chart_rules {
-  are_in_same_order, can_fit, count_points, fills_page, is_right_chart_error, max_width,
-  shares_evenly,
+  are_in_same_order, can_fit, count_points, fills_page, is_right_chart_error, shares_evenly,
 }
 import ./checks { check_answer }
-import ./arranged { Arranged }
-import ./links { Links, find_stray, is_right_error }
+import ./inputs { validate_chart, validate_orders }
+import ./links { Links }
 import ./named_rules {
   are_distinct, are_known, has_bare_loop_by_name, has_shortest_paths_by_name, is_right_by_name,
   is_right_error_by_name, is_bare_loop_by_name, is_right_order_error_by_name, is_triple_by_name,
@@ -24,7 +24,7 @@ import ./order_rules { Outcome, is_conflict, is_right_order_error, keeps_orders 
 import ./orders/timeline { keep_orders }
 import ./rules {
   are_in_range, has_bare_loop, has_no_spare_points, has_shortest_paths, is_bare_loop, is_right,
-  is_triple, max_size,
+  is_right_error, is_triple, max_size,
 }
 import ./search/answers { search }
 import ./sharing { first_point_is_lost, loses_bar_or_overlap, only_a_loss_spoils }
@@ -143,9 +143,7 @@ pub fn arrange_with_orders(
   claim never panics
   claim terminates
 
-  if find_stray(node_count, pairs) is some(at) { fail InputError.unknown_node(at) }
-  if find_stray(node_count, orders) is some(at) { fail OrderError.unknown_in_order(at) }
-  if orders.size > max_size { fail OrderError.too_many_orders }
+  validate_orders(node_count, pairs, orders)
 
   match arrange(node_count, pairs) {
     :intervals(found) => keep_orders(Arranged.new(found, pairs, orders))
@@ -220,10 +218,7 @@ pub fn fit_to_width(intervals: [Interval], width: Int) -> List<Interval> fails C
   claim never panics
   claim terminates
 
-  if not (1 <= width <= max_width) { fail :bad_width }
-  if intervals.find_where(each => not (0 <= each.first <= each.last < max_size)) is some(at) {
-    fail :bad_interval(at)
-  }
+  validate_chart(intervals, width)
 
   lowest = intervals.min_by(each => each.first)?.first else return []
   highest = intervals.max_by(each => each.last)?.last else return []

@@ -56,6 +56,18 @@ pub spec fn are_in_range(node_count: Int, pairs: [(Int, Int)]) -> Bool {
   every pair in pairs { 0 <= pair.0 < node_count and 0 <= pair.1 < node_count }
 }
 
+// The error names the first pair that has an unknown node. If there's none, a size is out of range.
+pub spec fn is_right_error(node_count: Int, pairs: [(Int, Int)], error: InputError) -> Bool {
+  match error {
+    :unknown_node(at) => 0 <= at < pairs.size
+      and are_in_range(node_count, pairs[..at])
+      and not (0 <= pairs[at].0 < node_count and 0 <= pairs[at].1 < node_count)
+    :repeated_node(_) => false
+    :too_large => are_in_range(node_count, pairs)
+      and (not (0 <= node_count <= max_size) or pairs.size > max_size)
+  }
+}
+
 // Whether some point is in both.
 pub spec fn overlap(a: Interval, b: Interval) -> Bool {
   max(a.first, b.first) <= min(a.last, b.last)
