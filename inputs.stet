@@ -2,7 +2,7 @@
 // found by the work itself: a bad name by names.stet, as it numbers them, and a size that's out of
 // range by `Links.new`, as it builds the graph.
 
-import ./chart_rules { ChartError, are_on_line, max_width }
+import ./chart_rules { ChartError, max_width }
 import ./order_rules { OrderError }
 import ./rules { InputError, Interval, max_size }
 
@@ -19,12 +19,16 @@ pub fn validate_orders(node_count: Int, pairs: [(Int, Int)], orders: [(Int, Int)
 }
 
 pub fn validate_chart(intervals: [Interval], width: Int) {
-  claim succeeds == (1 <= width <= max_width and are_on_line(intervals))
+  claim if succeeds { 1 <= width <= max_width and intervals.all(is_valid_interval) }
 
   if not (1 <= width <= max_width) { fail ChartError.bad_width }
-  if intervals.find_where(each => not (0 <= each.first <= each.last < max_size)) is some(at) {
+  if intervals.find_where(each => not is_valid_interval(each)) is some(at) {
     fail ChartError.bad_interval(at)
   }
+}
+
+pub fn is_valid_interval(interval: Interval) -> Bool {
+  0 <= interval.first <= interval.last < max_size
 }
 
 // The position of the first pair or order that names a node that doesn't exist.

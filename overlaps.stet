@@ -27,7 +27,7 @@ import ./rules {
   is_right_error, is_triple, max_size,
 }
 import ./search/answers { search }
-import ./sharing { first_point_is_lost, loses_bar_or_overlap, only_a_loss_spoils }
+import ./sharing { share_columns }
 
 pub type Answer<Node> = rules.Answer<Node>
 pub type Interval = rules.Interval
@@ -219,25 +219,5 @@ pub fn fit_to_width(intervals: [Interval], width: Int) -> List<Interval> fails C
   claim terminates
 
   validate_chart(intervals, width)
-
-  lowest = intervals.min_by(each => each.first)?.first else return []
-  highest = intervals.max_by(each => each.last)?.last else return []
-  point_count = highest - lowest + 1
-
-  // This refuses a site's whole list without the cost of working out its bars.
-  proof first_point_is_lost(intervals, width)
-  if width < point_count and intervals.any(each => each.last == lowest) {
-    fail :too_narrow(point_count)
-  }
-
-  bars = intervals.map(each => Interval {
-    first: (each.first - lowest) * width / point_count,
-    last: (each.last + 1 - lowest) * width / point_count - 1,
-  })
-
-  proof only_a_loss_spoils(intervals, width, bars)
-
-  // While each point has a column, nothing can be lost.
-  if width < point_count and loses_bar_or_overlap(intervals, bars) { fail :too_narrow(point_count) }
-  bars
+  share_columns(intervals, width)
 }

@@ -1,15 +1,94 @@
-// Finds out whether a chart is spoiled when some of the line's points get no column.
+// Shares a page's columns among the points of a line, and refuses if that would spoil the chart.
+
+part proofs/sharing
 
 import ./chart_rules {
-  are_in_same_order, are_on_line, column_of, count_points, lowest_point, shares_evenly,
-  survives_sharing,
+  ChartError, are_in_same_order, are_on_line, can_fit, column_of, count_points, fills_page,
+  lowest_point, max_width, shares_evenly, survives_sharing,
 }
-import ./rules { Interval, has_no_spare_points, one_ends_at }
+import ./inputs { is_valid_interval }
+import ./rules { Interval, has_no_spare_points, max_size, one_ends_at }
+
+// These ranges, and the `require` lines below, show that the arithmetic can't overflow. A caller
+// under `must not panic` needs that, since its release doesn't go by the claims of `fit_to_width`.
+type Point = Int where 0 <= it < max_size
+type PointCount = Int where 1 <= it <= max_size
+type Width = Int where 1 <= it <= max_width
+
+// The points from a list's lowest to its highest.
+data Line { lowest: Point, point_count: PointCount }
+
+pub fn share_columns(intervals: [Interval], width: Width) -> List<Interval> {
+  require intervals.all(is_valid_interval)
+  claim succeeds == can_fit(intervals, width)
+  claim if succeeds { shares_evenly(intervals, width, result) }
+  claim if succeeds { fills_page(result, width) }
+  claim if succeeds { are_in_same_order(intervals, result) }
+
+  line = line_of(intervals) else return []
+
+  // While each point has a column, nothing can be lost.
+  bars = if line.point_count <= width {
+    bars_of(intervals, line, width)
+  } else {
+    squeezed_bars(intervals, line, width) else fail ChartError.too_narrow(line.point_count)
+  }
+
+  proof only_a_loss_spoils(intervals, width, bars)
+  proof bars_reach_both_edges(intervals, width, bars)
+  bars
+}
+
+fn line_of(intervals: [Interval]) -> Line? {
+  require intervals.all(is_valid_interval)
+  claim if result is some(line) { is_line_of(intervals, line) } else { intervals.is_empty() }
+
+  lowest = try intervals.min_by(each => each.first)?.first
+  highest = try intervals.max_by(each => each.last)?.last
+  Line { lowest, point_count: highest - lowest + 1 }
+}
+
+// A bar that gets no column runs backward.
+fn bars_of(intervals: [Interval], line: Line, width: Width) -> List<Interval> {
+  require intervals.all(is_valid_interval)
+  claim result.size == intervals.size, every bar in result { bar.last < Int.max_value() }
+  claim if is_line_of(intervals, line) { shares_evenly(intervals, width, result) }
+
+  intervals.map(each => Interval {
+    first: (each.first - line.lowest) * width / line.point_count,
+    last: (each.last + 1 - line.lowest) * width / line.point_count - 1,
+  })
+}
+
+// The bars on a page with fewer columns than points, or none if a bar or an overlap would be lost.
+fn squeezed_bars(intervals: [Interval], line: Line, width: Width) -> List<Interval>? {
+  require intervals.all(is_valid_interval), width < line.point_count
+  claim if is_line_of(intervals, line) and result is none { not survives_sharing(intervals, width) }
+  claim if is_line_of(intervals, line) and result is some(bars) {
+    shares_evenly(intervals, width, bars)
+      and not has_loss(intervals, bars)
+      and not has_no_spare_points(intervals)
+  }
+
+  // The lowest point never gets a column here, and a site's whole list always has a node with just
+  // that point. Looking for one is several times quicker than working out the bars.
+  proof first_point_is_lost(intervals, width)
+  if intervals.any(each => each.last == line.lowest) { return none }
+
+  bars = bars_of(intervals, line, width)
+  if not loses_bar_or_overlap(intervals, bars) { return bars }
+
+  prove if is_line_of(intervals, line) { not survives_sharing(intervals, width) } by {
+    only_a_loss_spoils(intervals, width, bars)
+  }
+
+  none
+}
 
 // Sharing never makes two bars overlap. It parts them only if none of the points that they have in
 // common gets a column, and then one begins just after the other ends.
-pub fn loses_bar_or_overlap(intervals: [Interval], bars: [Interval]) -> Bool {
-  require bars.size == intervals.size
+fn loses_bar_or_overlap(intervals: [Interval], bars: [Interval]) -> Bool {
+  require bars.size == intervals.size, every bar in bars { bar.last < Int.max_value() }
   claim result == has_loss(intervals, bars)
 
   if bars.any(bar => bar.last < bar.first) { return true }
@@ -34,46 +113,4 @@ pub fn loses_bar_or_overlap(intervals: [Interval], bars: [Interval]) -> Bool {
   }
 
   false
-}
-
-spec fn has_loss(intervals: [Interval], bars: [Interval]) -> Bool {
-  (any bar in bars { bar.last < bar.first }) or any a in 0..bars.size {
-    any b in 0..bars.size {
-      bars[b].first == bars[a].last + 1 and intervals[b].first <= intervals[a].last
-    }
-  }
-}
-
-pub proof fn only_a_loss_spoils(intervals: [Interval], width: Int, bars: [Interval]) {
-  require intervals.size <= 1 << 48, 1 <= width, are_on_line(intervals)
-  require shares_evenly(intervals, width, bars)
-  claim are_in_same_order(intervals, bars) == not has_loss(intervals, bars)
-  claim are_in_same_order(intervals, bars) == survives_sharing(intervals, width)
-  claim if count_points(intervals) <= width { are_in_same_order(intervals, bars) }
-
-  prove every at, interval in intervals {
-    bars[at].first == column_of(intervals, width, interval.first)
-      and bars[at].last + 1 == column_of(intervals, width, interval.last + 1)
-  }
-
-  prove every a in 0..bars.size {
-    every b in 0..bars.size {
-      if intervals[a].last < intervals[b].first {
-        bars[a].last < bars[b].first
-      } else {
-        bars[b].first <= bars[a].last + 1
-      }
-    }
-  }
-}
-
-// On a narrower page the first point gets no column, and a site always has a node with just that.
-pub proof fn first_point_is_lost(intervals: [Interval], width: Int) {
-  require intervals.size <= 1 << 48, 1 <= width, are_on_line(intervals)
-
-  spec has_lone_first = one_ends_at(intervals, lowest_point(intervals))
-  claim if width < count_points(intervals) and has_no_spare_points(intervals) { has_lone_first }
-  claim if width < count_points(intervals) and has_lone_first {
-    not survives_sharing(intervals, width)
-  }
 }
