@@ -9,7 +9,7 @@ import ./named_rules {
 import ./order_rules { OrderError }
 import ./rules {
   InputError, Triple, are_linked, avoids, avoids_between_ends, has_bare_loop, has_shortest_paths,
-  is_bare_loop, is_path, is_shortest, is_triple,
+  is_bare_loop, is_path, is_shortest, is_triple, max_list_size,
 }
 
 // A name that's listed twice is refused, since a pair couldn't say which of the two it means.

@@ -16,7 +16,7 @@ import ./overlaps {
 }
 import ./rules {
   Answer, Interval, Triple, are_in_range, are_linked, avoids, has_bare_loop, is_right,
-  is_arrangement, is_bare_loop, is_path, is_triple, overlap,
+  is_arrangement, is_bare_loop, is_path, is_triple, max_list_size, overlap,
 }
 
 // Pairs that came from real intervals are never refused, whatever those intervals were.

@@ -27,8 +27,14 @@ pub data Triple<Node> {
   c_to_a: List<Node>,
 }
 
-// This is the most nodes, and the most pairs, that the graph library's Network can hold.
+// This is the most nodes, and the most pairs, that the graph library's Network can hold. A line has
+// no more points than nodes. Some rules write it as `1 << 30`, so that a change here can't quietly
+// change what callers are promised.
 pub const max_size = 1 << 30
+
+// No list in a Stet program has more items than this, but one in a proof can. So a lemma says this
+// of a list that has to stand for a real one. It's no limit on the caller's input.
+internal const max_list_size = 1 << 48
 
 // `unknown_node` holds the position of the first pair that names a node that doesn't exist, and
 // `repeated_node` the position of the first name in a list of nodes that's there already.

@@ -7,7 +7,7 @@ import ./chart_rules {
   lowest_point, max_width, shares_evenly, survives_sharing,
 }
 import ./inputs { is_valid_interval }
-import ./rules { Interval, has_no_spare_points, max_size, one_ends_at }
+import ./rules { Interval, has_no_spare_points, max_list_size, max_size, one_ends_at }
 
 // These ranges, and the `require` lines below, show that the arithmetic can't overflow. A caller
 // under `must not panic` needs that, since its release doesn't go by the claims of `fit_to_width`.

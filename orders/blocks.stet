@@ -5,7 +5,7 @@
 
 part proofs/blocks, proofs/deciders
 
-import ../rules { Interval }
+import ../rules { Interval, max_size }
 import ./gaps { Gaps, can_turn, crosses, is_cut, lie_within }
 
 // `skip` is a block around this one, by which a climb can pass many parents at once.
@@ -18,14 +18,14 @@ pub type Blocks {
   pub readonly of_point: List<Int>,
   pub readonly intervals: ProofOnly<List<Interval>>,
 }
-  claim lie_within(@intervals, @of_point.size), @of_point.size <= 1 << 30
+  claim lie_within(@intervals, @of_point.size), @of_point.size <= max_size
   claim is_tree(@all, @of_point.size),
     are_nested(@all),
     are_blocks_of(@intervals, @all),
     are_points(@all, @of_point)
 
 internal fn Blocks.new(intervals: [Interval]) -> Blocks {
-  proved require lie_within(intervals, 1 << 30)
+  proved require lie_within(intervals, max_size)
   claim never panics
   claim terminates
   claim result.intervals == intervals

@@ -1,7 +1,7 @@
 // Finds the stretches of the line that could be turned round, and the places where they could be
 // cut.
 
-import ../rules { Interval }
+import ../rules { Interval, max_size }
 
 // Gap `at` lies between the points `at - 1` and `at`. For each gap, `shared` has the points that
 // all the intervals across it have in common, which is the whole line if there are none.
@@ -11,7 +11,7 @@ pub type Gaps { shared: List<Interval>, pub readonly intervals: ProofOnly<List<I
 // This takes a step for each point of each interval. While every point is a different group, that's
 // at most one for each node and each pair.
 internal fn Gaps.new(intervals: [Interval], point_count: Size) -> Gaps {
-  proved require lie_within(intervals, point_count), point_count <= 1 << 30
+  proved require lie_within(intervals, point_count), point_count <= max_size
   claim never panics
   claim result.intervals == intervals, result.point_count() == point_count
 

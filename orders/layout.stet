@@ -2,7 +2,7 @@
 
 part proofs/layout, proofs/witness
 
-import ../rules { Interval, overlap }
+import ../rules { Interval, max_size, overlap }
 import ./blocks { Blocks, deciders_differ, interval_shares_deciders, sides_are_siblings }
 import ./gaps { lie_within }
 

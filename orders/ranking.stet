@@ -4,7 +4,7 @@
 part proofs/ranking
 
 import ../order_rules { are_first_positions, picked }
-import ../rules { are_in_range }
+import ../rules { are_in_range, max_list_size }
 
 // `ranks` has each item's position in `row`, and `earlier` the items that an edge puts before it.
 pub type Ranking {
@@ -28,7 +28,7 @@ const on_path = -1
 // Each item in turn is ranked as soon as all that must come before it are, which a depth-first
 // search sees to. So items keep their order as far as the edges let them.
 internal fn rank(size: Size, edges: [(Int, Int)]) -> Ranked {
-  proved require are_in_range(size, edges), size <= 1 << 48
+  proved require are_in_range(size, edges), size <= max_list_size
   claim never panics
   claim terminates
   claim if result is :ranking(found) { found.ranks.size == size and found.edges == edges }

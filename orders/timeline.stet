@@ -12,8 +12,8 @@ import ../order_rules {
   is_solution, keeps_orders, picked,
 }
 import ../rules {
-  Interval, are_in_range, are_linked, has_no_spare_points, is_arrangement, one_begins_at,
-  one_ends_at, overlap,
+  Interval, are_in_range, are_linked, has_no_spare_points, is_arrangement, max_list_size, max_size,
+  one_begins_at, one_ends_at, overlap,
 }
 import ./blocks {
   Blocks, are_anchors, deciders_decide, deciders_differ, deciders_share_anchor, keeps_runs,
@@ -33,7 +33,7 @@ pub type Timeline {
   pub readonly orders: ProofOnly<List<(Int, Int)>>,
 }
   claim is_solution(@placed.size, @pairs, @orders, @placed), @found.size == @placed.size
-  claim lie_within(@placed, 1 << 30), has_no_spare_points(@placed)
+  claim lie_within(@placed, max_size), has_no_spare_points(@placed)
   claim @blocks.intervals == @found, are_blocks_for(@pairs, @blocks)
   claim @ranking.ranks.size == @blocks.all.size, are_edges_of(@blocks, @orders, @ranking.edges)
 

@@ -80,7 +80,7 @@ pub proof fn loop_carries_over<Node: Equal>(
   numbers: [Int],
   names: [Node],
 ) {
-  require nodes.size <= 1 << 48, are_distinct(nodes), is_numbering(nodes, pairs, numbered)
+  require nodes.size <= max_list_size, are_distinct(nodes), is_numbering(nodes, pairs, numbered)
   require are_named(nodes, numbers, names), is_bare_loop(nodes.size, numbered, numbers)
 
   spec last = numbers.size - 1
@@ -99,7 +99,7 @@ pub proof fn triple_carries_over<Node: Equal>(
   triple: Triple<Int>,
   by_name: Triple<Node>,
 ) {
-  require nodes.size <= 1 << 48, are_distinct(nodes), is_numbering(nodes, pairs, numbered)
+  require nodes.size <= max_list_size, are_distinct(nodes), is_numbering(nodes, pairs, numbered)
   require is_named_triple(nodes, triple, by_name), is_triple(nodes.size, numbered, triple)
   claim is_triple_by_name(nodes, pairs, by_name)
   claim if has_shortest_paths(nodes.size, numbered, :triple(triple)) {
@@ -117,7 +117,7 @@ pub proof fn no_loop_is_hidden<Node: Equal>(
   pairs: [(Node, Node)],
   numbered: [(Int, Int)],
 ) {
-  require nodes.size <= 1 << 48, are_distinct(nodes), is_numbering(nodes, pairs, numbered)
+  require nodes.size <= max_list_size, are_distinct(nodes), is_numbering(nodes, pairs, numbered)
   claim if has_bare_loop_by_name(nodes, pairs) { has_bare_loop(nodes.size, numbered) }
 
   prove every names: List<Node> {
@@ -147,7 +147,7 @@ proof fn path_carries_over<Node: Equal>(
   names: [Node],
   third: Int,
 ) {
-  require nodes.size <= 1 << 48, are_distinct(nodes), is_numbering(nodes, pairs, numbered)
+  require nodes.size <= max_list_size, are_distinct(nodes), is_numbering(nodes, pairs, numbered)
   require are_named(nodes, numbers, names), 0 <= third < nodes.size, numbers.size > 0
   claim if is_path(nodes.size, numbered, numbers, numbers[0], numbers[numbers.size - 1]) {
     is_path_by_name(nodes, pairs, names, names[0], names[names.size - 1])

@@ -114,7 +114,7 @@ proof fn conflict_rules_out(
   positions: [Int],
   real: [Interval],
 ) {
-  require real.size <= 1 << 48
+  require real.size <= max_list_size
   claim not (is_conflict(real.size, pairs, orders, positions)
     and is_solution(real.size, pairs, orders, real))
 }

@@ -15,7 +15,7 @@ spec fn has_loss(intervals: [Interval], bars: [Interval]) -> Bool {
 }
 
 proof fn only_a_loss_spoils(intervals: [Interval], width: Int, bars: [Interval]) {
-  require intervals.size <= 1 << 48, 1 <= width, are_on_line(intervals)
+  require intervals.size <= max_list_size, 1 <= width, are_on_line(intervals)
   require shares_evenly(intervals, width, bars)
   claim are_in_same_order(intervals, bars) == not has_loss(intervals, bars)
   claim are_in_same_order(intervals, bars) == survives_sharing(intervals, width)
@@ -39,7 +39,7 @@ proof fn only_a_loss_spoils(intervals: [Interval], width: Int, bars: [Interval])
 
 // On a narrower page the first point gets no column, and a site always has a node with just that.
 proof fn first_point_is_lost(intervals: [Interval], width: Int) {
-  require intervals.size <= 1 << 48, 1 <= width, are_on_line(intervals)
+  require intervals.size <= max_list_size, 1 <= width, are_on_line(intervals)
 
   spec has_lone_first = one_ends_at(intervals, lowest_point(intervals))
   claim if width < count_points(intervals) and has_no_spare_points(intervals) { has_lone_first }
@@ -49,7 +49,7 @@ proof fn first_point_is_lost(intervals: [Interval], width: Int) {
 }
 
 proof fn bars_reach_both_edges(intervals: [Interval], width: Int, bars: [Interval]) {
-  require 0 < intervals.size <= 1 << 48, 1 <= width, are_on_line(intervals)
+  require 0 < intervals.size <= max_list_size, 1 <= width, are_on_line(intervals)
   require shares_evenly(intervals, width, bars), are_in_same_order(intervals, bars)
   claim fills_page(bars, width)
 

@@ -2,6 +2,7 @@
 // no claims about its edges.
 
 import graph { Graph }
+import ../rules { max_size }
 import ./shapes { is_rising, joins }
 
 // The nodes that lead to target `t` are `nodes[starts[t]..starts[t + 1]]`.
@@ -12,7 +13,7 @@ pub type Columns { pub readonly size: Size, starts: List<Int>, nodes: List<u32> 
   }
 
 internal fn Columns.new(rows: Graph, size: Size) -> Columns {
-  proved require has_sorted_rows(rows, size), size <= 1 << 30
+  proved require has_sorted_rows(rows, size), size <= max_size
   claim never panics
   claim result.size == size and result.are_of(rows)
 
@@ -101,7 +102,7 @@ internal fn Columns.of(self, target: Int) -> [u32] {
 }
 
 fn column_sizes(rows: Graph, size: Size) -> List<Int> {
-  proved require has_sorted_rows(rows, size), size <= 1 << 30
+  proved require has_sorted_rows(rows, size), size <= max_size
   claim never panics
   claim result.size == size
     and every target in 0..size { result[target] == height(rows, target, rows.node_count) }

@@ -3,6 +3,7 @@
 part proofs/groups
 
 import graph { Graph }
+import ../rules { max_size }
 import ./columns { Columns, has_sorted_rows }
 import ./shapes { add_row, is_finished, is_rising, is_swept, joins, leads_back }
 import ./sweep { parent }
@@ -14,7 +15,7 @@ pub type Groups {
   pub readonly of_rank: Columns,
 }
   claim @count == @members.node_count and has_sorted_rows(@members, @of_rank.size)
-  claim @of_rank.are_of(@members) and @of_rank.size <= 1 << 30
+  claim @of_rank.are_of(@members) and @of_rank.size <= max_size
 
 // `earlier` has to come from a sweep that found no loop.
 internal fn Groups.new(earlier: Graph) -> Groups {

@@ -53,8 +53,8 @@ proof fn inverses_have_one_size(ranks: [Int], row: [Int]) {
 }
 
 spec fn is_round(size: Int, items: [Int]) -> Bool {
-  size <= 1 << 48
-    and 0 < items.size <= 1 << 48
+  size <= max_list_size
+    and 0 < items.size <= max_list_size
     and items.all_distinct(item => item)
     and every item in items { 0 <= item < size }
 }
@@ -75,7 +75,8 @@ spec fn is_picked(edges: [(Int, Int)], positions: [Int], edge: (Int, Int)) -> Bo
 }
 
 proof fn shows_ranking(ranks: [Int], edges: [(Int, Int)]) {
-  require ranks.size <= 1 << 48, every at in ranks { Int.min_value() <= at <= Int.max_value() }
+  require ranks.size <= max_list_size,
+    every at in ranks { Int.min_value() <= at <= Int.max_value() }
   claim if keeps_edges(ranks, edges) { can_rank(ranks.size, edges) }
 }
 
@@ -138,7 +139,7 @@ proof fn reached_can_go_first(
   from: Int,
   to: Int,
 ) {
-  require keeps_edges(ranks, edges), is_reached.size == ranks.size, ranks.size <= 1 << 48
+  require keeps_edges(ranks, edges), is_reached.size == ranks.size, ranks.size <= max_list_size
   require every at in ranks { 0 <= at < ranks.size }
   require 0 <= from < ranks.size, 0 <= to < ranks.size, is_reached[to], not is_reached[from]
   require every item, at in ranks { item == from or at != ranks[from] }

@@ -3,7 +3,7 @@
 part of timeline
 
 spec fn are_blocks_for(pairs: [(Int, Int)], blocks: Blocks) -> Bool {
-  blocks.intervals.size <= 1 << 48
+  blocks.intervals.size <= max_list_size
     and is_arrangement(blocks.intervals.size, pairs, blocks.intervals)
     and every point in 0..blocks.of_point.size - 1 {
       one_ends_at(blocks.intervals, point) and one_begins_at(blocks.intervals, point + 1)

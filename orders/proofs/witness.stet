@@ -13,7 +13,7 @@ pub spec fn layout_for(blocks: Blocks, ranks: [Int]) -> [Interval] {
   offsets = offsets_for(blocks, keys)
   starts = starts_for(blocks, offsets, offsets.size)
   places = blocks.of_point.map(at => starts[at])
-  prove every place in places { 0 <= place < 1 << 30 }
+  prove every place in places { 0 <= place < max_size }
   proof starts_follow_offsets(blocks, offsets, starts, places)
   proof keys_follow_ranks(blocks, ranks, keys, offsets, places)
   placed = blocks.intervals.map(each => span_for(places, each.first, each.last))
@@ -96,7 +96,7 @@ spec fn starts_for(blocks: Blocks, offsets: [Int], count: Int) -> [Int] {
 spec fn span_for(places: [Int], first: Int, last: Int) -> Interval {
   opaque
 
-  require 0 <= first <= last, last < places.size, every place in places { 0 <= place < 1 << 30 }
+  require 0 <= first <= last, last < places.size, every place in places { 0 <= place < max_size }
   decreases last
   claim is_span(places, first, last, result.first, result.last)
 
