@@ -1,7 +1,15 @@
-// This file is only here for its proofs, which show that a refusal is a real one. The definitions
-// in rules.stet say what evidence looks like, and these say that it rules out every arrangement.
+// This module is only here for its proofs, and no caller runs it. Each call's own claims are beside
+// its code. These parts make the calls as a user would, and prove what follows from those claims:
+//
+// - refusals: a loop or a triple rules out every arrangement.
+// - kinds: the kind of answer doesn't depend on how the graph was written down.
+// - orders: true orders are never refused or contradicted, and both ways of asking agree.
+// - charts: bars keep the pairs and the orders, and no good chart is refused.
+// - out_of_range: no count, node or width can stop a caller's program.
+//
+// The other two files in proofs/ are the lemmas of names.stet and sharing.stet.
 
-part proofs/charts, proofs/kinds, proofs/named, proofs/numbers, proofs/orders
+part proofs/charts, proofs/kinds, proofs/orders, proofs/out_of_range, proofs/refusals
 
 import ./chart_rules { are_on_line, count_points, shares_evenly }
 import ./named_rules {
@@ -19,87 +27,20 @@ import ./rules {
   is_arrangement, is_bare_loop, is_path, is_triple, max_list_size, overlap,
 }
 
-// Pairs that came from real intervals are never refused, whatever those intervals were.
-pub fn arrange_real_overlaps(real: [Interval], pairs: [(Int, Int)]) -> Answer<Int> {
-  proved require is_arrangement(real.size, pairs, real)
-  claim if succeeds { result is :intervals(_) }
-
-  answer = arrange(real.size, pairs)
-  if answer is :bare_loop(nodes) {
-    proof loop_rules_out(real.size, pairs, nodes, real)
-  }
-
-  if answer is :triple(triple) {
-    proof triple_rules_out(real.size, pairs, triple, real)
-  }
-
-  answer
+// A generic function is only proved for the types that the package gives it.
+pub fn prove_for_each_type_of_name(number: Int, text: Text, borrowed: Str, width: Int) {
+  call_generic_proofs<Int>(number, width)
+  call_generic_proofs<Text>(text, width)
+  call_generic_proofs<Str>(borrowed, width)
 }
 
-pub proof fn loop_rules_out(
-  node_count: Int,
-  pairs: [(Int, Int)],
-  nodes: [Int],
-  intervals: [Interval],
-) {
-  require is_bare_loop(node_count, pairs, nodes)
-  claim not is_arrangement(node_count, pairs, intervals)
-
-  if not is_arrangement(node_count, pairs, intervals) { return }
-
-  // Both neighbors of the interval that ends first hold that end, so they'd be a shortcut.
-  at = first_to_end(nodes.map(node => intervals[node]))
-  before = nodes[if at == 0 { nodes.size - 1 } else { at - 1 }]
-  after = nodes[if at == nodes.size - 1 { 0 } else { at + 1 }]
-  prove overlap(intervals[before], intervals[nodes[at]])
-  prove overlap(intervals[after], intervals[nodes[at]])
-  prove overlap(intervals[before], intervals[after])  // This is the shortcut.
-}
-
-spec fn first_to_end(intervals: [Interval]) -> Int {
-  claim if intervals.size > 0 {
-    0 <= result < intervals.size and every each in intervals { intervals[result].last <= each.last }
-  }
-
-  if intervals.size <= 1 { return 0 }
-  newest = intervals.size - 1
-  best = first_to_end(intervals[..newest])
-  if intervals[newest].last < intervals[best].last { newest } else { best }
-}
-
-pub proof fn triple_rules_out(
-  node_count: Int,
-  pairs: [(Int, Int)],
-  triple: Triple<Int>,
-  intervals: [Interval],
-) {
-  require is_triple(node_count, pairs, triple)
-  claim not is_arrangement(node_count, pairs, intervals)
-
-  if not is_arrangement(node_count, pairs, intervals) { return }
-
-  // None of the three lies between the other two, but one of any three separate intervals does.
-  stays_on_one_side(pairs, intervals, triple.a_to_b, triple.a, triple.b, triple.c)
-  stays_on_one_side(pairs, intervals, triple.b_to_c, triple.b, triple.c, triple.a)
-  stays_on_one_side(pairs, intervals, triple.c_to_a, triple.c, triple.a, triple.b)
-}
-
-// A path can't get past an interval that it never touches.
-proof fn stays_on_one_side(
-  pairs: [(Int, Int)],
-  intervals: [Interval],
-  path: [Int],
-  from: Int,
-  to: Int,
-  third: Int,
-) {
-  require is_arrangement(intervals.size, pairs, intervals), 0 <= third < intervals.size
-  require is_path(intervals.size, pairs, path, from, to), avoids(pairs, path, third)
-  decreases path.size
-  claim (intervals[from].last < intervals[third].first)
-    == (intervals[to].last < intervals[third].first)
-
-  if path.size > 1 {
-    stays_on_one_side(pairs, intervals, path[1..], path[1], to, third)
-  }
+// Every generic function of the parts belongs here. Each is proved for all its inputs, and not just
+// for the ones that it's given here.
+fn call_generic_proofs<Node: Key + Copy>(name: Node, width: Int) {
+  _ = arrange_real_named_overlaps<Node>([], [], [])
+  _ = reordered_kinds_agree<Node>([], [], [], [])
+  _ = named_chart_of<Node>([], [], width)
+  _ = named_chart_with_orders<Node>([], [], [], width)
+  _ = ask_both_ways_by_name<Node>([name], [], [], name, 0)
+  _ = ask_of_real_named_history<Node>([name], [], [], [], name, name)
 }

@@ -76,13 +76,3 @@ pub fn fit_timeline(timeline: Timeline, width: Int) -> List<Interval> {
 
   fit_to_width(timeline.intervals(), width)
 }
-
-// A generic function is only proved for the types that the package gives it.
-pub fn chart_each_type_of_name(width: Int) {
-  _ = named_chart_of<Int>([], [], width)
-  _ = named_chart_of<Text>([], [], width)
-  _ = named_chart_of<Str>([], [], width)
-  _ = named_chart_with_orders<Int>([], [], [], width)
-  _ = named_chart_with_orders<Text>([], [], [], width)
-  _ = named_chart_with_orders<Str>([], [], [], width)
-}

@@ -38,19 +38,6 @@ pub fn reordered_kinds_agree<Node: Key + Copy>(
   are_same_kind(answer, other)
 }
 
-// A generic function is only proved for the types that the package gives it.
-pub fn text_kinds_agree(nodes: [Text], pairs: [(Text, Text)]) -> Bool {
-  reordered_kinds_agree(nodes, pairs, nodes, pairs)
-}
-
-pub fn str_kinds_agree(nodes: [Str], pairs: [(Str, Str)]) -> Bool {
-  reordered_kinds_agree(nodes, pairs, nodes, pairs)
-}
-
-pub fn int_kinds_agree(nodes: [Int], pairs: [(Int, Int)]) -> Bool {
-  reordered_kinds_agree(nodes, pairs, nodes, pairs)
-}
-
 fn are_same_kind<Node>(a: Answer<Node>, b: Answer<Node>) -> Bool {
   match a {
     :intervals(_) => b is :intervals(_)

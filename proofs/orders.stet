@@ -89,16 +89,6 @@ pub fn ask_both_ways_by_name<Node: Key + Copy>(
   (timeline.verdicts(a)[b], timeline.verdict(a, nodes[b]))
 }
 
-// A generic function is only proved for the types that the package gives it.
-pub fn ask_with_each_type_of_name(number: Int, text: Text, borrowed: Str) {
-  _ = ask_of_real_named_history<Int>([], [], [], [], number, number)
-  _ = ask_of_real_named_history<Text>([], [], [], [], text, text)
-  _ = ask_of_real_named_history<Str>([], [], [], [], borrowed, borrowed)
-  _ = ask_both_ways_by_name<Int>([number], [], [], number, 0)
-  _ = ask_both_ways_by_name<Text>([text], [], [], text, 0)
-  _ = ask_both_ways_by_name<Str>([borrowed], [], [], borrowed, 0)
-}
-
 spec fn is_true_of(a: Interval, b: Interval, verdict: Verdict) -> Bool {
   match verdict {
     :overlap => overlap(a, b)
