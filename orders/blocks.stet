@@ -127,8 +127,12 @@ internal fn Blocks.deciding(self, from: Int, to: Int) -> (Int, Int) {
   if from < to { (front, back) } else { (back, front) }
 }
 
-// For each block, one child of its parent, such that of the two deciding blocks of `point` and any
-// other point, one is the anchor of both.
+// Picks one child of each block as the anchor of all its children. In a rigid block that's the
+// first child, and in any other it's the child that has `point`. So whichever point `point` is
+// compared with, one of the two deciding blocks is the other's anchor.
+//
+// The result has each block's anchor, which is itself or a sibling. If no sibling qualifies, none
+// of them decides anything about `point`, and block 0 stands in.
 internal fn Blocks.anchors(self, point: Int) -> List<Int> {
   claim never panics
   claim are_anchors(@all, point, result)

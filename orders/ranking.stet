@@ -162,9 +162,10 @@ internal fn Ranking.leads(self, from: Int, to: Int) -> Bool {
   false
 }
 
-// Whether each item is its anchor, or a chain of edges leads from it to that. One pass serves all
-// the anchors, since no edge joins items that have different ones.
-internal fn Ranking.leading_to(self, anchors: [Int]) -> List<Bool> {
+// For each item, whether it's its own anchor or `leads` to it. The caller picks each item's anchor,
+// as `Blocks.anchors` does. One pass serves them all, since no edge joins items whose anchors
+// differ.
+internal fn Ranking.leads_to_anchor(self, anchors: [Int]) -> List<Bool> {
   proved require keeps_apart(@ranks.size, @edges, anchors)
   claim never panics
   claim result.size == anchors.size and every item, anchor in anchors {
@@ -201,8 +202,8 @@ internal fn Ranking.leading_to(self, anchors: [Int]) -> List<Bool> {
   is_reached
 }
 
-// Like `leading_to`, for chains that lead from an item's anchor to it.
-internal fn Ranking.led_from(self, anchors: [Int]) -> List<Bool> {
+// Like `leads_to_anchor`, for chains that lead from an item's anchor to it.
+internal fn Ranking.is_led_from_anchor(self, anchors: [Int]) -> List<Bool> {
   proved require keeps_apart(@ranks.size, @edges, anchors)
   claim never panics
   claim result.size == anchors.size and every item, anchor in anchors {

@@ -52,6 +52,8 @@ pub fn Timeline.verdict(self, a: Int, b: Int) -> Verdict fails UnknownNode {
   if not (0 <= a < @found.size and 0 <= b < @found.size) { fail UnknownNode {} }
   if not are_apart(@found[a], @found[b]) { return :overlap }
 
+  // This doesn't go through `verdicts`, which visits every block and node. `leads` only follows the
+  // blocks that are ranked between these two, and stops at the first chain, so it's much quicker.
   (from, to) = edge_of(@blocks, @found[a], @found[b])
   proof certain_if_led(self, a, b, from, to)
   proof certain_if_led(self, b, a, to, from)
@@ -74,10 +76,12 @@ pub fn Timeline.verdicts(self, a: Int) -> List<Verdict> fails UnknownNode {
 
   if not (0 <= a < @found.size) { fail UnknownNode {} }
 
+  // Calling `verdict` for each node could take a pass over the site each time. But every question
+  // about `a` is about a chain between a block and its anchor, and two passes find all of those.
   anchors = @blocks.anchors(@found[a].first)
   proof edges_share_anchors(self, @found[a].first, anchors)
-  leads_to_anchor = @ranking.leading_to(anchors)
-  is_led_from_anchor = @ranking.led_from(anchors)
+  leads_to_anchor = @ranking.leads_to_anchor(anchors)
+  is_led_from_anchor = @ranking.is_led_from_anchor(anchors)
 
   var verdicts = List<Verdict>()
   for b, other in @found {

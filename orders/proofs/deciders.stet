@@ -136,7 +136,7 @@ pub proof fn deciders_differ(blocks: Blocks, a: Int, b: Int) {
   sides_are_siblings(blocks, a, b)
 }
 
-// A rigid block's anchor is its first child, and any other's is the child that has the point.
+// Whether this is the child that `Blocks.anchors` has to pick from among its siblings.
 spec fn is_anchor(all: [Block], point: Int, at: Int) -> Bool {
   if not (0 < at < all.size and 0 <= all[at].parent < all.size) { return false }
   around = all[all[at].parent]
