@@ -1,10 +1,19 @@
 # overlaps
-Decides whether a graph of overlaps could come from stretches along one line. You give it the pairs
-that overlap, such as styles that were in use together. It gives you an integer interval for each
-node, or the evidence that no arrangement on a line can fit. It can also keep orders that you
-know, tell you which orders are certain, and fit the intervals to the width of a page.
+An archaeologist knows which pottery styles were in use together, and a lab knows which fragments
+overlap, but neither has positions. This Stet package takes such pairs, and decides whether they
+could come from stretches along one line. It gives you an integer interval for each *node*, such as
+a style, or else the evidence that no arrangement on a line can fit. It can also keep orders that
+you know, tell you which orders are certain, and fit the intervals to the width of a page.
 
-Add it to a Stet program with `stet add PATH/TO/THIS/FOLDER local/overlaps`, and then:
+## Getting started
+Make a program, and add this package to it:
+
+```sh
+stet new pottery tool empty
+cd pottery
+stet add PATH/TO/THIS/FOLDER local/overlaps
+```
+Put this in src/main.stet, and `stet run src/main.stet` prints the three lines below it.
 
 ```stet
 import local/overlaps
@@ -29,43 +38,30 @@ plain: 0 to 0
 corded: 0 to 1
 glazed: 1 to 1
 ```
-demo/main.stet is a longer program, which draws a timeline and shows both kinds of refusal.
+The longer program in demo/main.stet draws a timeline and shows both kinds of refusal.
 
-## Calls
-| Call | Its nodes |
-|-|-|
-| `arrange(node_count, pairs)` | The numbers from 0 to `node_count - 1` |
-| `arrange_named(nodes, pairs)` | Names, or any other keys |
+## Arranging pairs
+`arrange_named(nodes, pairs)` takes names, or any other keys, as its nodes. If your nodes are the
+numbers from 0 to `node_count - 1`, call `arrange(node_count, pairs)`.
 
 A pair may be in either order or repeated, and pairing a node with itself changes nothing. Two nodes
-that aren't paired are taken **not** to overlap, so a pair that you missed can cause a refusal.
+are *linked* if you paired them. Any other two are taken **not** to overlap, so a pair that you
+missed can cause a refusal.
 
-| Answer | What it holds |
+| Answer | What it means |
 |-|-|
-| `:intervals(list)` | An `Interval { first, last }` for each node, in the nodes' order. Both ends belong to it. |
-| `:bare_loop(nodes)` | Four or more nodes, each linked to the next and the last to the first, with no shortcut. |
-| `:triple(triple)` | Three nodes `a`, `b` and `c`, and the paths `a_to_b`, `b_to_c` and `c_to_a`. Each path avoids the third node and its neighbors. |
+| `:intervals(list)` | The pairs fit. The list has an `Interval { first, last }` for each node, in the nodes' order. Both ends belong to the interval. |
+| `:bare_loop(nodes)` | They can't fit. Each of these four or more nodes is linked to the next, and the last to the first, with no shortcut. |
+| `:triple(triple)` | They can't fit. The nodes `a`, `b` and `c` are joined by the paths `a_to_b`, `b_to_c` and `c_to_a`, and each path avoids the third node and its neighbors. |
 
 The intervals are one arrangement that fits, and there are usually others. Overlaps alone can't say
-how long anything lasted, or which end of the line came first.
+how long anything lasted, or which end of the line came first. The line's *points* are numbered from
+0 without gaps, with one for each group of mutually linked nodes that no other node could join.
 
-A call fails with `:unknown_node(i)` if pair `i` names a node that doesn't exist, with
-`:repeated_node(i)` if name `i` was listed before, or with `:too_large` if the number of nodes or
-pairs isn't from 0 to 2^30. The count can be any `Int`, and a negative one gets `:too_large` too.
-
-A library of yours that's built for another language can pass on any of this package's errors, as in
-`export fn … fails InputError`.
-
-Time grows about in step with the input. A million nodes with up to ten million pairs took about 2
-seconds for intervals or a loop, and up to 11 seconds for a triple.
-
-Each node takes about 100 bytes, even if it's in no pair, so memory may run out well before 2^30.
-If your numbers have large gaps, as ids do, pass them to `arrange_named`.
-
-## Known orders, and which orders are certain
+## Keeping orders, and asking which are certain
 If you know that a ended before b began, give the order `(a, b)` to
-`arrange_with_orders(node_count, pairs, orders)` or
-`arrange_named_with_orders(nodes, pairs, orders)`. This is demo/layers.stet:
+`arrange_named_with_orders(nodes, pairs, orders)` or
+`arrange_with_orders(node_count, pairs, orders)`. This is demo/layers.stet:
 
 ```stet
 import local/overlaps
@@ -100,14 +96,14 @@ plain, compared with glazed: after
 the orders at [0, 1] can't all hold
 ```
 
-| Answer | What it holds |
+| Answer | What it means |
 |-|-|
 | `:timeline(timeline)` | `timeline.intervals()` fit the pairs and keep every order. If the intervals that you'd get without orders already keep them, they're just those. |
-| `:conflict(positions)` | The positions in your list, from 0 and ascending, of orders that can't all hold with the pairs. Without any one of them, the rest could. It needn't be the smallest conflict, or the only one. |
-| `:bare_loop(nodes)`, `:triple(triple)` | What you'd get without orders, if the pairs alone can't fit. |
+| `:conflict(positions)` | The orders at these positions in your list, from 0 and ascending, can't all hold with the pairs. Without any one of them, the rest could. |
+| `:bare_loop(nodes)`, `:triple(triple)` | The pairs alone can't fit, and this is what you'd get without orders. |
 
-An order may be repeated, and then goes by its first position. One between two linked nodes, or a
-node and itself, is a conflict by itself.
+An order may be repeated, and then goes by its first position. If any order is between two linked
+nodes, or a node and itself, the first such order is the whole conflict.
 
 The intervals are still only one arrangement. `timeline.verdict(a, b)` speaks of all those that fit
 the pairs and keep the orders, and you can ask as often as you like. The list of orders may be
@@ -116,23 +112,13 @@ empty.
 | Verdict | What it means |
 |-|-|
 | `:overlap` | They're linked, or the same node. |
-| `:before` | `a` ends before `b` begins in every one. |
-| `:after` | `b` ends before `a` begins in every one. |
-| `:open` | Some have it one way, and some the other. |
+| `:before` | `a` ends before `b` begins in every arrangement. |
+| `:after` | `b` ends before `a` begins in every arrangement. |
+| `:open` | Some arrangements have it one way, and some the other. |
 
 To compare one node with all, call `timeline.verdicts(a)`. It returns a list with the verdict of
 `a` against each node, in the nodes' order, so those that are certainly before `a` have `:after`.
 On a large site, that's far quicker than asking about each.
-
-These calls can fail with an `InputError` as the others do, or with an `OrderError`. That's
-`:unknown_in_order(i)` if order `i` names a node that doesn't exist, or `:too_many_orders` past 2^30
-of them. A repeated name is reported first, then a pair's unknown node, then an order's, then size.
-A question about a node that doesn't exist fails with `UnknownNode`.
-
-500,000 nodes, four million pairs and 500,000 orders took under 2 seconds, for a timeline or a
-conflict. A question takes time in step with the nodes and orders at most, and asking about every
-two of 300 nodes took 0.2 seconds. `verdicts` takes time about in step with them too, and under 0.2
-seconds for 500,000 nodes.
 
 ## Fitting a chart to a page
 `fit_to_width(intervals, width)` takes the list from `:intervals(list)` or `timeline.intervals()`,
@@ -173,25 +159,16 @@ fn main() {
 that width would lose a bar or an overlap, but 2 would work
 ```
 
-If the line has P points, point p begins at column `p * width / P`, rounded down, and runs until the
-next begins. A bar goes from the beginning of its first point to the end of its last.
+The line runs from the lowest point in your list to the highest, and every whole number on it is a
+point. If it has P points, counted from 0, point p begins at column `p * width / P`, rounded down,
+and runs until the next begins. A bar goes from the beginning of its first point to the end of its
+last. A part of the list fills the page too, so to draw a few nodes at the scale of the whole site,
+fit them all and then pick their bars.
 
-| `ChartError` | What it means |
-|-|-|
-| `:bad_width` | The width isn't from 1 to 2^30. That's an error even with no nodes. |
-| `:bad_interval(i)` | Interval `i` is the first that runs backward, or has an end outside 0 to 2^30 - 1. Only a list of your own can have one. |
-| `:too_narrow(points)` | Sharing the columns would leave a bar with none, or change which bars overlap. It holds the number of points, since that width always works. A narrower one may too. |
-
-The line runs from the lowest point in your list to the highest, so a part of the list fills the
-page too. To draw a few nodes at the scale of the whole site, fit them all and then pick their bars.
-
-Every whole number on that line is a point. A site's whole list needs a column for each, since a
-narrower page would leave some node with none. But a part of the list, your own years, or bars that
-you've already fitted often fit in fewer. Then some points get no column, and it depends on the
-width which they are, so a page can be refused though a narrower one works.
-
-Time grows about in step with the nodes, however wide the page or long the line. 500,000 nodes took
-under 10 milliseconds with a column for each point, and about 40 with fewer.
+A site's whole list needs a column for each point, since a narrower page would leave some node with
+none. But a part of the list, your own years, or bars that you've already fitted often fit in fewer.
+Then some points get no column, and it depends on the width which they are, so a page can be refused
+though a narrower one works.
 
 ## Saving intervals and bars
 `json.encode(intervals)` writes each interval or bar as an object, as in `[{"first":0,"last":1}]`,
@@ -199,100 +176,132 @@ and `json.decode<List<Interval>>(text)` reads them back. Reading takes any whole
 ends, and leaves it to `fit_to_width` to refuse a bad interval. A timeline can't be saved, so
 arrange again to get verdicts.
 
-If your program already saves a record that holds intervals, its first release after an upgrade may
-ask you to run `stet accept`. What it writes doesn't change.
+## Errors
+A loop, a triple or a conflict is an answer. A call only fails for one of the faults in this table.
 
-## If your program has claims
-Your own claims can rely on those of all five calls, with names of your own type too. Any claim,
-even one about something else, makes your first release prove the search again. That takes about
-half a minute, or over a minute with orders, and writes proofs/found/ for you to commit.
+| Error | Its type | What it means |
+|-|-|-|
+| `:repeated_node(i)` | `InputError` | Name `i` was listed before. |
+| `:unknown_node(i)` | `InputError` | Pair `i` names a node that doesn't exist. |
+| `:unknown_in_order(i)` | `OrderError` | Order `i` names a node that doesn't exist. |
+| `:too_many_orders` | `OrderError` | There are more than 2^30 orders. |
+| `:too_large` | `InputError` | The number of nodes or pairs isn't from 0 to 2^30. The count can be any `Int`, and a negative one gets this too. |
+| `UnknownNode {}` | `UnknownNode` | A question to a timeline names a node that doesn't exist. |
+| `:bad_width` | `ChartError` | The width isn't from 1 to 2^30. That's an error even with no nodes. |
+| `:bad_interval(i)` | `ChartError` | Interval `i` runs backward, or has an end outside 0 to 2^30 - 1. Only a list of your own can have one. |
+| `:too_narrow(points)` | `ChartError` | Sharing the columns would leave a bar with none, or change which bars overlap. It holds the number of points, since that width always works. A narrower one may too. |
+
+If your input has several faults, you get the one that's highest in the table, with the lowest `i`.
+A library of yours that's built for another language can pass any of them on, as in
+`export fn … fails InputError`.
+
+## What's proved, and what's only tested
+### Proved
+The compiler proves the following for every input. Each call's claims are at the top of its code,
+rules.stet and the three `_rules.stet` files define their terms, and proved.stet lists what's proved
+from them.
+
+Every call gets an answer or an error.
+- A call always ends and never panics, whatever count, node or width you give it.
+- It fails exactly when a row of the table of errors applies. It gives the first row that does,
+  though which comes first of `:too_many_orders` and `:too_large` is neither proved nor tested.
+
+The intervals are right.
+- Every node has an interval, and two overlap exactly when their nodes are linked. A timeline's
+  intervals also keep every order. The line's points are numbered from 0 without gaps.
+- Pairs and orders that came from real intervals never get a loop, a triple or a conflict.
+- Without orders, you get the same kind of answer if you renumber or reorder the nodes, or reorder,
+  flip or repeat the pairs.
+- `arrange_with_orders` gives the same loop or triple as `arrange`. It gives the same intervals too,
+  if those already keep every order.
+
+The refusals are right.
+- A loop has four or more different nodes, each linked to the next, and no shortcut. A triple has a
+  path between each pair that avoids the third node and its neighbors. Either one rules out every
+  arrangement on a line.
+- `arrange` and `arrange_named` give a loop whenever the graph has one. No shorter loop without a
+  shortcut passes through its last node and the two next to that, and no shorter path could take the
+  place of one in their triples.
+- No arrangement of your pairs keeps all of a conflict's orders, and without any one of them, some
+  arrangement keeps the rest. Its positions ascend, and each is the first that its order has.
+
+The verdicts are right.
+- A verdict is `:before` or `:after` exactly when every arrangement that fits your pairs and orders
+  agrees, and `:overlap` exactly when the nodes are linked or the same. So no verdict goes against
+  the real intervals that your pairs and orders came from.
+- Asking about all the nodes at once gives one verdict for each, the same as asking about it alone.
+
+The charts are right.
+- A chart with any bars begins at the first column and ends at the last. No bar goes outside them,
+  and each is at least one column wide.
+- Each bar has just the columns of its points, by the rule under "Fitting a chart to a page".
+- Whichever call your intervals came from, two bars overlap exactly when their nodes are linked, and
+  the bars keep every order. Those intervals never get `:bad_interval`.
+- A site's whole list is refused if it has more points than columns. The width that `:too_narrow`
+  asks for works.
+
+The proofs assume that memory doesn't run out, and take the claims of Stet's own libraries as given.
+Those of the named calls cover names that are `Int`, `Text` or `Str`.
+
+Each of the four `arrange` calls also checks what its search found against your pairs, before it
+moves any intervals to keep your orders, and would panic at a wrong answer. That check is proved to
+accept just the right answers, and to pass.
+
+### Only tested
+- Names of other types are translated to numbers and back correctly. They go through the same code,
+  and the tests use one record type. If a claim of yours relies on this, your release proves it.
+- The line has one point for each group, with or without orders. The widths of the bars, and the
+  width that a chart needs, depend on that. The tests try every graph of six nodes, smaller ones
+  with orders, and random larger ones, and slow models also judge their answers and verdicts.
+- The first order between linked nodes, or a node and itself, is the conflict.
+- `arrange_named_with_orders` gives the same loop or triple as `arrange_named`, and the same
+  intervals if those already keep every order.
+- The errors have the right words.
+- The JSON has the form that's shown above, and reads back as it was.
+- A program that adds the package can be released, with or without claims of its own.
+- A library can pass each type of error on to another language. That's run from Python, and only
+  checked by the compiler for the others.
+- Large inputs are answered quickly. The tests run graphs of a million nodes, and lists of half a
+  million orders or bars, and print their times. Their only limit is ten seconds for comparing one
+  node with all.
+
+To check all of this yourself, run `stet prove --thorough` and `stet test --thorough --scripts` in
+this folder, and then the two scripts in slow/.
+
+## Limits
+The table of errors gives the largest counts and widths that the calls accept.
+
+**Memory may run out well before 2^30 nodes,** and that stops your program with no error to catch.
+Every node takes memory, even if it's in no pair. Ten million nodes with no pairs took 90 bytes each
+without orders, and 144 with one order. With one order and Ints as names they took 190, counting the
+list of names. If your numbers have large gaps, as ids do, pass them to a named call.
+
+**The evidence needn't be the smallest, or the only one.** You may get a loop of a million nodes
+from a graph that also has one of four, and the same goes for a triple's paths and for a conflict.
+
+**Time grows about in step with the input.**
+
+| Job | How long it takes |
+|-|-|
+| Arranging | A million nodes with up to ten million pairs took about 2 seconds for intervals or a loop, and up to 11 seconds for a triple. |
+| Keeping orders | 500,000 nodes, four million pairs and 500,000 orders took under 2 seconds, for a timeline or a conflict. |
+| `verdict` | A question takes time in step with the nodes and orders at most. Asking about every two of 300 nodes took 0.2 seconds. |
+| `verdicts` | It takes time about in step with the nodes and orders, and took under 0.2 seconds for 500,000 nodes. |
+| Fitting | The time goes by the nodes, however wide the page or long the line. 500,000 nodes took under 10 milliseconds with a column for each point, and about 40 with fewer. |
+
+## Adding, releasing and upgrading
+The first `stet add` on a machine can take over a minute. It reports 1 call of `panic`, 4 unproved
+guards and 7 loops that may not end, since it doesn't go by the claims. They're the check of the
+search's answer, the lookups that turn numbers back into names, and loops in search/ and orders/.
+The proofs rule them all out, for the types of names that they cover.
+
+Your own claims can rely on those of all the calls, with names of your own type too. Any claim, even
+one about something else, makes your first release prove the search again. That takes about half a
+minute, or over a minute with orders, and writes proofs/found/ for you to commit.
 
 A release refuses the four `arrange` calls under `must not panic` or `must terminate`, since those
 lines don't go by this package's claims. Write `claim never panics` and `claim terminates` on the
 function that makes the call instead. `must only panic explicitly` works.
 
-## What's proved, checked and tested
-**Proved,** of `arrange` and `arrange_named`. The claims are in overlaps.stet, and rules.stet and
-named_rules.stet define their terms. For `arrange_named` they speak of your own names and pairs.
-- Every graph gets an answer. A call always ends and never panics, and it fails only for a repeated
-  name, an unknown node, a negative count or too large an input.
-- A count outside 0 to 2^30 gets an error, whatever `Int` it is, and with orders too. That's
-  `:too_large`, unless a fault that's reported first applies (proofs/numbers.stet).
-- The error names the first repeated name, or if there's none, the first pair with an unknown node.
-- Every node has an interval, and two overlap exactly when their nodes are linked. The line's points
-  are numbered from 0 without gaps.
-- A loop has four or more different nodes, each linked to the next, and no shortcut. You get one
-  whenever the graph has one.
-- A triple has a path between each pair that avoids the third node and its neighbors.
-- No shorter path could take the place of one of a triple's. No shorter loop without a shortcut
-  passes through a loop's last node and the two next to it.
-- A loop or a triple rules out every arrangement on a line, so pairs that came from real intervals
-  are never refused (proved.stet).
-- You get the same kind of answer if you renumber or reorder the nodes, or reorder, flip or repeat
-  the pairs (proofs/kinds.stet).
-
-**Proved,** of the calls with orders, `verdict` and `verdicts`. order_rules.stet defines the terms,
-and for named nodes they speak of each name's position in your list.
-- A call always ends and never panics. It fails only for a repeated name, a pair's unknown node, an
-  order's unknown node or a size that's out of range, and reports the first of those that applies.
-- A timeline's intervals keep every order, and two overlap exactly when their nodes are linked. Its
-  points are numbered from 0 without gaps.
-- No arrangement of your pairs keeps all of a conflict's orders, and without any one of them, some
-  arrangement keeps the rest. Its positions ascend, and each is the first that its order has.
-- A loop or a triple is a real one.
-- With numbered nodes, you get the same loop or triple as from `arrange`. You get the same intervals
-  too, if those already keep every order.
-- A verdict is `:before` or `:after` exactly when every arrangement that fits your pairs and orders
-  agrees, and `:overlap` exactly when the nodes are linked or the same. A question always ends,
-  never panics, and fails just when it names an unknown node.
-- Asking about all the nodes at once gives one verdict for each, the same as asking about it alone.
-- Pairs and orders that came from real intervals are never refused, and no verdict goes against
-  those intervals (proofs/orders.stet).
-
-**Proved,** of `fit_to_width`. chart_rules.stet defines the terms.
-- A chart with any bars begins at the first column and ends at the last. No bar goes outside them,
-  and each is at least one column wide.
-- The columns are shared evenly among the points from your list's lowest to its highest, by the rule
-  under "Fitting a chart to a page". Each bar has just the columns of its points.
-- Whichever call your intervals came from, two bars overlap exactly when their nodes are linked, and
-  the bars keep every order (proofs/charts.stet).
-- A call always ends and never panics. It fails exactly when a row of the `ChartError` table
-  applies, and gives the first that does. The width that `:too_narrow` asks for works, and intervals
-  that this package gave you never get `:bad_interval`.
-- A site's whole list, from any of the calls, is refused if it has more points than columns.
-
-**Where the proofs stop.**
-- The named calls are proved for names that are `Int`, `Text` or `Str`. Other keys go through the
-  same code, but translating them to numbers and back is only tested, with one record type, unless
-  a claim of yours relies on it.
-- They assume that memory doesn't run out, and take the claims of Stet's own libraries as given.
-- They don't say that the evidence is small. You may get a loop of a million nodes from a graph
-  that also has one of four, and the same goes for a triple's paths and for a conflict.
-
-**Checked on every call.** `arrange` also checks its answer against your pairs before it returns it,
-and would panic at a wrong one. That check is proved to accept just the right answers, and to pass.
-With orders, it runs before the intervals are moved to keep them.
-
-`stet add` reports 1 call of `panic`, 9 unproved guards and 7 loops that may not end, since it
-doesn't go by the claims. They're that check, the lookups that turn numbers back into names, a sum
-in fitting, and loops in search/ and orders/. The proofs that every call gets an answer rule them
-all out, for the types of names that they cover. The first `stet add` on a machine can take over a
-minute.
-
-**Only tested.**
-- That the line has one point for each group of mutually linked nodes that no other node could join.
-  That's run on every graph of six nodes, and on random larger ones, where a slow model also judges
-  the answer's kind and its paths' lengths.
-- That a timeline has one point for each such group too. The widths of its bars, and the width that
-  its chart needs, depend on that. It's run on small graphs, where a slow model also judges the
-  conflicts and the verdicts.
-- That if any order is between linked nodes, or a node and itself, the first such is the conflict.
-- That with names and orders, you get the same loop or triple as from `arrange_named`, and the same
-  intervals if those already keep every order.
-- The wording of the errors.
-- The form of the JSON, and that it reads back as it was.
-- That a program which adds the package can be released, with or without claims of its own.
-- That a library of yours can pass each error on to another language. That's run from Python, and
-  only checked for the others.
-- Speed. The tests run graphs of a million nodes, and lists of half a million orders or bars, and
-  print their times. Their only limit is ten seconds for comparing one node with all.
+If you upgrade from a version whose intervals weren't JSON, and your program already saves a record
+that holds them, its next release may ask you to run `stet accept`. What it writes doesn't change.

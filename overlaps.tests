@@ -6,7 +6,7 @@ import ./tests/graphs {
 import ./tests/model { Kind, Model, kind_of }
 import ./tests/plain { is_plain_answer }
 
-// Holds an answer to SPEC.md and to each of the other rules in NOTES.md.
+// Holds an answer to SPEC.md, and to what else README.md says of it.
 fn expect_right(size: Size, pairs: [(Int, Int)], answer: Answer<Int>) {
   model = Model.new(size, pairs)
   expect is_plain_answer(size, pairs, answer)

@@ -1,4 +1,4 @@
-// Works out slowly, from the graph alone, what NOTES.md says of an answer beyond its being right.
+// Works out slowly, from the graph alone, what README.md says of an answer beyond its being right.
 // It calls nothing of the package's.
 
 import ../rules { Answer }

@@ -10,7 +10,7 @@ fn keeps(intervals: [Interval], orders: [(Int, Int)]) -> Bool {
   orders.all(((a, b)) => intervals[a].last < intervals[b].first)
 }
 
-// Holds the answer to each rule in NOTES.md, and returns whether it's a timeline.
+// Holds the answer to the rules in NOTES.md and README.md, and returns whether it's a timeline.
 pub fn judged_fit(size: Size, pairs: [(Int, Int)], orders: [(Int, Int)]) -> Bool {
   model = OrderModel.new(size, pairs)
   unordered = arrange(size, pairs)
