@@ -49,9 +49,10 @@ fn main() {
   Console.print("{by_name<Int>([7], []) is :intervals(_)}")
   Console.print("{by_name<Str>(["ash"], []) is :intervals(_)}")
   Console.print("{by_name<Text>(["ash"], []) is :intervals(_)}")
+  Console.print("{by_name<Int?>([none], []) is :intervals(_)}")
   Console.print("{by_name([sample], [(sample, sample)]) is :intervals(_)}")
 }
 END
 
 stet release
-test "$(out/main)" = "$(printf 'true\ntrue\ntrue\ntrue\ntrue')"
+test "$(out/main)" = "$(printf 'true\ntrue\ntrue\ntrue\ntrue\ntrue')"
